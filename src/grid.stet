@@ -1,0 +1,23 @@
+// Places in the drawing, and the directions between them. North is the top of the page.
+
+pub type Direction = north | east | south | west
+
+pub table opposite(direction: Direction) -> Direction {
+  :north => :south
+  :east  => :west
+  :south => :north
+  :west  => :east
+}
+
+// A character's position in the file, counted from 1 as an editor does. A heading lies between any
+// two levels, so places on different levels never touch.
+pub data Place { line: Int, column: Int }
+
+pub fn Place.beside(self, side: Direction) -> Place {
+  match side {
+    :north => Place { ..self, line: @line - 1 }
+    :east => Place { ..self, column: @column + 1 }
+    :south => Place { ..self, line: @line + 1 }
+    :west => Place { ..self, column: @column - 1 }
+  }
+}
