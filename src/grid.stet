@@ -21,3 +21,6 @@ pub fn Place.beside(self, side: Direction) -> Place {
     :west => Place { ..self, column: @column - 1 }
   }
 }
+
+// Where a car is, and which way it faces.
+pub data Car { place: Place, heading: Direction }

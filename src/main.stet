@@ -6,6 +6,7 @@ import io
 import system
 import ./drawing
 import ./report
+import ./survey
 
 // Checks a drawing of a one-way parking garage.
 data Options {
@@ -14,6 +15,7 @@ data Options {
 
 Options is cli.Cli { file as "FILE" }
 
+const problems_found_code: u8 = 1
 const bad_input_code: u8 = 2
 const lost_output_code: u8 = 3
 
@@ -28,9 +30,10 @@ fn main() -> u8 {
   }
 
   plan = drawing.parse(input) catch mistake { return complain(bad_input_code, mistake.message()) }
-  io.with_stdout(add => add(report.write(plan))) catch e {
+  found = survey.of(plan)
+  io.with_stdout(add => add(report.write(plan, found))) catch e {
     return complain(lost_output_code, "the report is incomplete: {e}")
   }
 
-  0
+  if found.is_all_clear() { 0 } else { problems_found_code }
 }

@@ -16,6 +16,22 @@ test "reads a file, or standard input" with scenarios {
   })
 }
 
+test "an unmatched ramp is listed at each of its ends, and exits with 1" with scenarios {
+  with_tool(() => {
+    expect run_command("", input: "Level 1\nO<I>a\nLevel 2\nI>a") == CommandResult {
+      exit_code: 1,
+      stdout: """
+        2 levels, 0 spaces.
+
+        Unmatched ramps
+          Level 1, line 2, column 5: ramp a has arrows pointing into both ends
+          Level 2, line 4, column 3: ramp a has arrows pointing into both ends
+
+        """,
+    }
+  })
+}
+
 test "input that can't be read gives no report, and exits with 2" with scenarios {
   with_tool(() => {
     expect run_command("x")

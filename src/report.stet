@@ -1,7 +1,35 @@
-// Puts the findings into words.
+// Puts a survey into words.
+import printf
 import ./drawing { Drawing }
+import ./grid { Place }
+import ./ramps { Unmatched }
+import ./survey { Survey }
 
-pub fn write(drawing: Drawing) -> Text {
-  space_count = drawing.squares.count((_, square) => square is :space(_))
-  "{drawing.levels.size.with_noun("level", "levels")}, {space_count.with_noun("space", "spaces")}.\n"
+pub fn write(plan: Drawing, found: Survey) -> Text {
+  summary(plan) + section("Unmatched ramps", ramp_lines(plan, found.unmatched_ramps))
+}
+
+fn summary(plan: Drawing) -> Text {
+  space_count = plan.squares.count((_, square) => square is :space(_))
+  "{plan.levels.size.with_noun("level", "levels")}, {space_count.with_noun("space", "spaces")}.\n"
+}
+
+// A section with nothing in it is left out.
+fn section(title: Str, lines: [Text]) -> Text {
+  if lines.is_empty() { return "" }
+  var text = "\n{title}\n"
+  for line in lines { text.add("  {line}\n") }
+  text
+}
+
+fn line_label(plan: Drawing, place: Place) -> Text {
+  "Level {printf.replace_control_chars(plan.level_of(place).name)}, line {place.line}"
+}
+
+fn label(plan: Drawing, place: Place) -> Text { "{line_label(plan, place)}, column {place.column}" }
+
+fn ramp_lines(plan: Drawing, unmatched: [Unmatched]) -> List<Text> {
+  unmatched.flat_map(ramp => ramp.ends.map(end => {
+    "{label(plan, end)}: ramp {ramp.name} {ramp.fault.message}"
+  }))
 }
