@@ -19,6 +19,10 @@ pub data Drawing { levels: List<Level>, squares: Map<Place, Square> }
 
 pub fn Drawing.at(self, place: Place) -> Square { @squares.get(place) else :wall }
 
+pub fn Drawing.beside(self, place: Place, side: Direction) -> Square {
+  if place.beside(side) is some(next) { @at(next) } else { :wall }
+}
+
 pub fn Drawing.level_of(self, place: Place) -> read Level {
   @levels[@levels.partition_point(level => level.heading_line < place.line) - 1]
 }
@@ -91,7 +95,7 @@ fn level_name(text: Str, line: Int) -> Str? {
   name
 }
 
-fn Drawing.add_row(edit self, text: Str, line: Int) {
+fn Drawing.add_row(edit self, text: Str, line: Size) {
   for index, symbol in text.char_list() {
     place = Place { line, column: index + 1 }
     if symbol == '\t' { fail Mistake.tab(place) }

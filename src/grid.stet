@@ -11,14 +11,15 @@ pub table opposite(direction: Direction) -> Direction {
 
 // A character's position in the file, counted from 1 as an editor does. A heading lies between any
 // two levels, so places on different levels never touch.
-pub data Place { line: Int, column: Int }
+pub data Place { line: Size, column: Size }
 
-pub fn Place.beside(self, side: Direction) -> Place {
+// Returns none off the edge of the page.
+pub fn Place.beside(self, side: Direction) -> Place? {
   match side {
-    :north => Place { ..self, line: @line - 1 }
-    :east => Place { ..self, column: @column + 1 }
-    :south => Place { ..self, line: @line + 1 }
-    :west => Place { ..self, column: @column - 1 }
+    :north => Place { ..self, line: try Size.of(@line - 1) }
+    :east => Place { ..self, column: try Size.of(@column + 1) }
+    :south => Place { ..self, line: try Size.of(@line + 1) }
+    :west => Place { ..self, column: try Size.of(@column - 1) }
   }
 }
 

@@ -17,17 +17,22 @@ pub data Unmatched { name: Char, ends: List<Place>, fault: Fault }
 // `landings` says where a car comes out, for each ramp end that it may drive into.
 pub data Ramps { landings: Map<Place, Car>, unmatched: List<Unmatched> }
 
-type End = leads_in | leads_out(Direction) | barred | unclear
+type End = leads_in | leads_out(landing: Car) | barred | unclear
 type Verdict = open(start: Place, landing: Car) | closed | unmatched(Fault)
 
+fn way_out(plan: Drawing, end: Place, side: Direction) -> Car? {
+  place = try end.beside(side)
+  if plan.at(place) == :arrow(side) { Car { place, heading: side } } else { none }
+}
+
 fn kind_of_end(plan: Drawing, end: Place) -> End {
-  has_way_in = Direction.all.any(side => plan.at(end.beside(side)) == :arrow(opposite(side)))
-  has_barrier = Direction.all.any(side => plan.at(end.beside(side)) == :barrier)
-  ways_out = Direction.all.filter(side => plan.at(end.beside(side)) == :arrow(side))
+  has_way_in = Direction.all.any(side => plan.beside(end, side) == :arrow(opposite(side)))
+  has_barrier = Direction.all.any(side => plan.beside(end, side) == :barrier)
+  ways_out = Direction.all.filter_map(side => way_out(plan, end, side))
   match ways_out {
     [] if has_way_in => :leads_in
     [] if has_barrier => :barred
-    [side] if not has_way_in => :leads_out(side)
+    [landing] if not has_way_in => :leads_out(landing)
     else => :unclear
   }
 }
@@ -38,8 +43,8 @@ fn judge(plan: Drawing, ends: [Place]) -> Verdict {
   if plan.level_of(first) == plan.level_of(second) { return :unmatched(:same_level) }
 
   match (kind_of_end(plan, first), kind_of_end(plan, second)) {
-    (:leads_in, :leads_out(side)) => :open(first, Car { place: second.beside(side), heading: side })
-    (:leads_out(side), :leads_in) => :open(second, Car { place: first.beside(side), heading: side })
+    (:leads_in, :leads_out(landing)) => :open(first, landing)
+    (:leads_out(landing), :leads_in) => :open(second, landing)
     (:leads_in, :leads_in) => :unmatched(:both_lead_in)
     (:leads_out(_), :leads_out(_)) => :unmatched(:both_lead_out)
     (:unclear, _) | (_, :unclear) => :unmatched(:unclear_end)
