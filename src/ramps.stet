@@ -62,6 +62,8 @@ fn ends_by_name(plan: Drawing) -> Map<Char, List<Place>> {
 }
 
 pub fn pair_up(plan: Drawing) -> Ramps {
+  claim every _, landing in result.landings { plan.at(landing.place) == :arrow(landing.heading) }
+
   var ramps = Ramps { landings: Map(), unmatched: [] }
   for name, ends in ends_by_name(plan) {
     match judge(plan, ends) {

@@ -1,0 +1,116 @@
+// The movements that the drawing permits.
+import ./drawing { Drawing }
+import ./grid { Car, Direction, Place, opposite }
+import ./ramps { Unmatched }
+
+pub type Garage {
+  pub readonly plan: Drawing,
+  pub readonly landings: Map<Place, Car>,
+  pub readonly unmatched_ramps: List<Unmatched>,
+}
+  claim every _, landing in @landings { @plan.at(landing.place) == :arrow(landing.heading) }
+
+pub fn Garage.new(take plan: Drawing) -> Garage {
+  claim identical(result.plan, old plan)
+
+  paired = ramps.pair_up(plan)
+  Garage { plan, landings: paired.landings, unmatched_ramps: paired.unmatched }
+}
+
+// A car on an arrow always faces the way that it points. Anywhere else, it faces the way it came.
+pub fn Garage.can_hold(self, car: Car) -> Bool {
+  match @plan.at(car.place) {
+    :arrow(pointing) => car.heading == pointing
+    :junction | :entrance | :exit => true
+    :barrier | :ramp(_) | :space(_) | :wall => false
+  }
+}
+
+fn Garage.may_set_off(self, car: Car, toward: Direction) -> Bool {
+  match @plan.at(car.place) {
+    :arrow(pointing) => car.heading == pointing and toward == pointing
+    :junction => toward != opposite(car.heading)
+    :entrance => true
+    :exit | :barrier | :ramp(_) | :space(_) | :wall => false
+  }
+}
+
+// Returns where a car is after one move, or none if the move isn't permitted. A move is one square,
+// or the whole of a ramp. Pulling into a space isn't a move, so no route goes through one.
+pub fn Garage.drive(self, car: Car, toward: Direction) -> Car? {
+  // Nobody drives off an arrow the wrong way, or head first into one.
+  claim if result is not none and @plan.at(car.place) is :arrow(pointing) { toward == pointing }
+  claim if result is not none { @plan.beside(car.place, toward) != :arrow(opposite(toward)) }
+  claim if result is some(next) and @plan.at(next.place) is :arrow(pointing) {
+    next.heading == pointing
+  }
+
+  // Nobody turns round at a junction.
+  claim if result is not none and @plan.at(car.place) is :junction {
+    toward != opposite(car.heading)
+  }
+
+  // Nobody ends up in a barrier, a wall or a space, or jumps over one.
+  claim if result is some(next) { @plan.at(next.place) is :arrow(_) | :junction | :exit }
+  claim if result is some(next) {
+    car.place.beside(toward) is some(ahead)
+      and (next.place == ahead or (@plan.at(ahead) is :ramp(_) and @landings.get(ahead) == next))
+  }
+
+  claim if result is some(next) { @can_hold(car) and @can_hold(next) }
+
+  if not @may_set_off(car, toward) { return none }
+  ahead = try car.place.beside(toward)
+  here = @plan.at(car.place)
+  match @plan.at(ahead) {
+    // Only an arrow joins a lane from the side, as at a bend or a merge. A junction isn't joined to
+    // a lane that just runs past it.
+    :arrow(pointing)
+      if pointing == toward or (here is :arrow(_) and pointing != opposite(toward)) => Car {
+        place: ahead,
+        heading: pointing,
+      }
+    :junction => Car { place: ahead, heading: toward }
+    :exit if here is not :entrance => Car { place: ahead, heading: toward }
+    :ramp(_) if here is :arrow(_) => @landings.get(ahead)
+    else => none
+  }
+}
+
+// Returns where a car is once it has pulled out of a space, nose first, through its open side.
+pub fn Garage.pull_out(self, space: Place, open_side: Direction) -> Car? {
+  claim if result is some(car) { space.beside(open_side) == car.place and @can_hold(car) }
+  claim (result is not none) == match @plan.beside(space, open_side) {
+    :arrow(pointing) => pointing != opposite(open_side)
+    :junction => true
+    else => false
+  }
+
+  lane = try space.beside(open_side)
+  match @plan.at(lane) {
+    :arrow(pointing) if pointing != opposite(open_side) => Car { place: lane, heading: pointing }
+    :junction => Car { place: lane, heading: open_side }
+    else => none
+  }
+}
+
+pub fn Garage.next_cars(self, car: Car) -> List<Car> {
+  claim every next: Car {
+    result.has(next) == any toward: Direction { @drive(car, toward) == next }
+  }
+
+  Direction.all.filter_map(toward => @drive(car, toward))
+}
+
+// Lists every way that a car can stand on the road, in reading order.
+pub fn Garage.cars(self) -> List<Car> {
+  claim every car: Car { result.has(car) == @can_hold(car) }
+
+  @plan.squares.keys().flat_map(place => @cars_at(place))
+}
+
+pub fn Garage.cars_at(self, place: Place) -> List<Car> {
+  claim every car: Car { result.has(car) == (car.place == place and @can_hold(car)) }
+
+  Direction.all.map(heading => Car { place, heading }).filter(car => @can_hold(car))
+}

@@ -1,0 +1,52 @@
+import ./drawing
+
+// The first row is line 2.
+fn garage_of(rows: [Str]) -> Garage { Garage(drawing.parse("Level 1\n{rows.join("\n")}")) }
+
+fn car_at(line: Size, column: Size, heading: Direction) -> Car {
+  Car { place: Place { line, column }, heading }
+}
+
+test "an arrow leads straight on, round a bend, into a junction or out of an exit" {
+  start = car_at(2, 1, :east)
+  expect garage_of([each(">>", ">+", ">O")]).next_cars(start) == [car_at(2, 2, :east)]
+  expect garage_of([">v"]).next_cars(start) == [car_at(2, 2, :south)]
+}
+
+test "an arrow leads nowhere else" {
+  garage = garage_of([each("><", ">X", ">#", ">", ">P", ">I", ">a"), "v"])
+  expect garage.next_cars(car_at(2, 1, :east)).is_empty()
+}
+
+test "a junction leads onto the arrows that point away from it" {
+  arriving = car_at(3, 2, :east)
+  expect garage_of([".^", ">+>", ".^"]).next_cars(arriving)
+    == [car_at(2, 2, :north), car_at(3, 3, :east)]
+  expect garage_of(["<<<", ">+O", ">>>"]).next_cars(arriving) == [car_at(3, 3, :east)]
+}
+
+test "junctions that touch can be crossed either way, but nobody turns round" {
+  garage = garage_of(["+++"])
+  expect garage.next_cars(car_at(2, 2, :east)) == [car_at(2, 3, :east)]
+  expect garage.next_cars(car_at(2, 2, :west)) == [car_at(2, 1, :west)]
+}
+
+test "an entrance leads onto a junction or an arrow that points away, and an exit leads nowhere" {
+  garage = garage_of([".>", "+I>", ".O>"])
+  expect garage.next_cars(car_at(3, 2, each(Direction.all)))
+    == [car_at(3, 3, :east), car_at(3, 1, :west)]
+  expect garage.next_cars(car_at(4, 2, :east)).is_empty()
+}
+
+test "a ramp is taken in one move, from the arrow that points into it" {
+  garage = garage_of([">a+", "Level 2", "<a+"])
+  expect garage.next_cars(car_at(2, 1, :east)) == [car_at(4, 1, :west)]
+  expect garage.next_cars(car_at(each(2, 4), 3, :west)).is_empty()
+}
+
+test "a car can pull out unless its lane is closed or points at it" {
+  space = Place { line: 2, column: 1 }
+  expect garage_of(["P", "<"]).pull_out(space, :south) == car_at(3, 1, :west)
+  expect garage_of(["P", "+"]).pull_out(space, :south) == car_at(3, 1, :south)
+  expect garage_of(["P", each("^", "X")]).pull_out(space, :south) is none
+}
