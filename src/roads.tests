@@ -1,11 +1,4 @@
-import ./drawing
-
-// The first row is line 2.
-fn garage_of(rows: [Str]) -> Garage { Garage(drawing.parse("Level 1\n{rows.join("\n")}")) }
-
-fn car_at(line: Size, column: Size, heading: Direction) -> Car {
-  Car { place: Place { line, column }, heading }
-}
+import ./helpers { car_at, garage_of }
 
 test "an arrow leads straight on, round a bend, into a junction or out of an exit" {
   start = car_at(2, 1, :east)

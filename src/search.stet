@@ -27,15 +27,19 @@ pub spec fn is_within(visits: Visits, car: Car, steps: Int) -> Bool {
   visits.get(car) is some(visit) and visit.steps <= steps
 }
 
-// Visits all that the starts lead to, each in the fewest steps.
+// The visits are all that the starts lead to and nothing else, each in the fewest steps.
+pub spec fn is_complete(links: Links, starts: [Car], visits: Visits) -> Bool {
+  (every start in starts { is_within(visits, start, 0) })
+    and (every car, visit in visits { is_earned(links, starts, visits, car, visit) })
+    and (every from, visit in visits {
+      every to: Car {
+        if is_linked(links, from, to) { is_within(visits, to, visit.steps + 1) }
+      }
+    })
+}
+
 pub fn spread(links: Links, starts: [Car]) -> Visits {
-  claim every start in starts { is_within(result, start, 0) }
-  claim every car, visit in result { is_earned(links, starts, result, car, visit) }
-  claim every from, visit in result {
-    every to: Car {
-      if is_linked(links, from, to) { is_within(result, to, visit.steps + 1) }
-    }
-  }
+  claim is_complete(links, starts, result)
 
   var visits = Visits()
   for index, start in starts {
@@ -92,5 +96,44 @@ fn visit_new(edit visits: Visits, cars: [Car], visit: Visit) {
 
   for car in cars {
     if not visits.has(car) { visits[car] = visit }
+  }
+}
+
+pub fn reversed(links: Links) -> Links {
+  claim every from: Car {
+    every to: Car { is_linked(result, to, from) == is_linked(links, from, to) }
+  }
+
+  var backward = Links()
+  for source, targets in links {
+    invariant every from: Car {
+      every to: Car {
+        is_linked(backward, to, from) == (not _rest.has(from) and is_linked(links, from, to))
+      }
+    }
+
+    link_each(edit backward, targets, source)
+  }
+
+  backward
+}
+
+fn link_each(edit links: Links, sources: [Car], target: Car) {
+  claim every from: Car {
+    every to: Car {
+      is_linked(links, from, to)
+        == (is_linked(old links, from, to) or (sources.has(from) and to == target))
+    }
+  }
+
+  for index, source in sources {
+    invariant every from: Car {
+      every to: Car {
+        is_linked(links, from, to)
+          == (is_linked(old links, from, to) or (sources[..index].has(from) and to == target))
+      }
+    }
+
+    links.get_or_insert(source, []).push(target)
   }
 }

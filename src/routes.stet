@@ -1,0 +1,162 @@
+// Where drivers can get to, and how far each is from an exit.
+import ./grid { Car, Direction }
+import ./roads { Garage }
+import ./search { Links, Visits, is_linked, is_within }
+
+pub spec fn can_move(garage: Garage, from: Car, to: Car) -> Bool {
+  any toward: Direction { garage.drive(from, toward) == to }
+}
+
+pub spec fn can_exit_within(garage: Garage, car: Car, moves: Int) -> Bool {
+  if moves < 0 { return false }
+  garage.plan.at(car.place) is :exit or any next: Car {
+    can_move(garage, car, next) and can_exit_within(garage, next, moves - 1)
+  }
+}
+
+pub spec fn can_arrive_within(garage: Garage, starts: [Car], car: Car, moves: Int) -> Bool {
+  if moves < 0 { return false }
+  starts.has(car) or any from: Car {
+    can_move(garage, from, car) and can_arrive_within(garage, starts, from, moves - 1)
+  }
+}
+
+pub spec fn can_exit(garage: Garage, car: Car) -> Bool {
+  any moves: Int { can_exit_within(garage, car, moves) }
+}
+
+pub spec fn can_arrive(garage: Garage, starts: [Car], car: Car) -> Bool {
+  any moves: Int { can_arrive_within(garage, starts, car, moves) }
+}
+
+// `ways_out` has just the cars that can exit, each with the fewest moves that it needs.
+pub spec fn measures_exits(garage: Garage, ways_out: Visits) -> Bool {
+  every car: Car {
+    every moves: Int {
+      is_within(ways_out, car, moves) == can_exit_within(garage, car, moves)
+    }
+  }
+}
+
+pub fn to_exits(garage: Garage) -> Visits {
+  claim measures_exits(garage, result)
+  claim every car: Car { result.has(car) == can_exit(garage, car) }
+
+  exits = garage.cars().filter(car => garage.plan.at(car.place) is :exit)
+  links = backward_links(garage)
+  ways_out = search.spread(links, exits)
+  prove every car: Car {
+    every moves: Int {
+      is_within(ways_out, car, moves) == can_exit_within(garage, car, moves)
+    }
+  } by {
+    search_finds_exits(garage, links, exits, ways_out, car, moves)
+  }
+
+  prove every car, visit in ways_out { can_exit_within(garage, car, visit.steps) }
+  ways_out
+}
+
+pub fn from(garage: Garage, starts: [Car]) -> Visits {
+  claim every car: Car { result.has(car) == can_arrive(garage, starts, car) }
+
+  links = forward_links(garage)
+  reached = search.spread(links, starts)
+  prove every car: Car {
+    every moves: Int {
+      is_within(reached, car, moves) == can_arrive_within(garage, starts, car, moves)
+    }
+  } by {
+    search_finds_arrivals(garage, links, starts, reached, car, moves)
+  }
+
+  prove every car, visit in reached { can_arrive_within(garage, starts, car, visit.steps) }
+  reached
+}
+
+pub fn entering_cars(garage: Garage) -> List<Car> {
+  claim every car: Car { result.has(car) == (garage.plan.at(car.place) is :entrance) }
+
+  garage.cars().filter(car => garage.plan.at(car.place) is :entrance)
+}
+
+fn forward_links(garage: Garage) -> Links {
+  claim every from: Car {
+    every to: Car { is_linked(result, from, to) == can_move(garage, from, to) }
+  }
+
+  var links = Links()
+  cars = garage.cars()
+  for index, car in cars {
+    invariant every from: Car {
+      every to: Car {
+        is_linked(links, from, to) == (cars[..index].has(from) and can_move(garage, from, to))
+      }
+    }
+
+    links[car] = garage.next_cars(car)
+  }
+
+  links
+}
+
+fn backward_links(garage: Garage) -> Links {
+  claim every from: Car {
+    every to: Car { is_linked(result, to, from) == can_move(garage, from, to) }
+  }
+
+  search.reversed(forward_links(garage))
+}
+
+proof fn search_finds_exits(
+  garage: Garage,
+  links: Links,
+  exits: [Car],
+  visits: Visits,
+  car: Car,
+  moves: Int,
+) {
+  require every from: Car {
+    every to: Car { is_linked(links, to, from) == can_move(garage, from, to) }
+  }
+
+  require every other: Car { exits.has(other) == (garage.plan.at(other.place) is :exit) }
+  require search.is_complete(links, exits, visits)
+  decreases max(moves + 1, 0)
+
+  claim is_within(visits, car, moves) == can_exit_within(garage, car, moves)
+
+  if moves >= 0 {
+    prove every next: Car {
+      is_within(visits, next, moves - 1) == can_exit_within(garage, next, moves - 1)
+    } by {
+      search_finds_exits(garage, links, exits, visits, next, moves - 1)
+    }
+  }
+}
+
+proof fn search_finds_arrivals(
+  garage: Garage,
+  links: Links,
+  starts: [Car],
+  visits: Visits,
+  car: Car,
+  moves: Int,
+) {
+  require every from: Car {
+    every to: Car { is_linked(links, from, to) == can_move(garage, from, to) }
+  }
+
+  require search.is_complete(links, starts, visits)
+  decreases max(moves + 1, 0)
+
+  claim is_within(visits, car, moves) == can_arrive_within(garage, starts, car, moves)
+
+  if moves >= 0 {
+    prove every from: Car {
+      is_within(visits, from, moves - 1) == can_arrive_within(garage, starts, from, moves - 1)
+    } by {
+      search_finds_arrivals(garage, links, starts, visits, from, moves - 1)
+    }
+  }
+}
