@@ -9,6 +9,20 @@ pub table opposite(direction: Direction) -> Direction {
   :west  => :east
 }
 
+pub type Turn = straight | left | right
+
+pub table turned(heading: Direction, turn: Turn) -> Direction {
+  _      | :straight => heading
+  :north | :left     => :west
+  :north | :right    => :east
+  :east  | :left     => :north
+  :east  | :right    => :south
+  :south | :left     => :east
+  :south | :right    => :west
+  :west  | :left     => :south
+  :west  | :right    => :north
+}
+
 // A character's position in the file, counted from 1 as an editor does. A heading lies between any
 // two levels, so places on different levels never touch.
 pub data Place { line: Size, column: Size }

@@ -6,6 +6,7 @@ import io
 import system
 import ./drawing
 import ./report
+import ./roads { Garage }
 import ./survey
 
 // Checks a drawing of a one-way parking garage.
@@ -30,8 +31,9 @@ fn main() -> u8 {
   }
 
   plan = drawing.parse(input) catch mistake { return complain(bad_input_code, mistake.message()) }
-  found = survey.of(plan)
-  io.with_stdout(add => add(report.write(plan, found))) catch e {
+  garage = Garage(plan)
+  found = survey.of(garage)
+  io.with_stdout(add => add(report.write(garage.plan, found))) catch e {
     return complain(lost_output_code, "the report is incomplete: {e}")
   }
 

@@ -32,6 +32,24 @@ test "an unmatched ramp is listed at each of its ends, and exits with 1" with sc
   })
 }
 
+test "each junction is listed with a sign for each way in" with scenarios {
+  with_tool(() => {
+    expect run_command("", input: "Level G\n..P\nI>+>+O\n..I.I").stdout == """
+      1 level, 1 space.
+
+      Exit signs
+        Level G, line 3, column 3
+          from the south: turn right
+          from the west: straight on
+          from the space to the north: turn left
+        Level G, line 3, column 5
+          from the south: turn right
+          from the west: straight on
+
+      """
+  })
+}
+
 test "input that can't be read gives no report, and exits with 2" with scenarios {
   with_tool(() => {
     expect run_command("x")

@@ -1,12 +1,15 @@
 // Puts a survey into words.
 import printf
 import ./drawing { Drawing }
-import ./grid { Place }
+import ./grid { Car, Place, opposite }
 import ./ramps { Unmatched }
+import ./signs { Sign, Signs }
 import ./survey { Survey }
 
 pub fn write(plan: Drawing, found: Survey) -> Text {
-  summary(plan) + section("Unmatched ramps", ramp_lines(plan, found.unmatched_ramps))
+  summary(plan)
+    + section("Unmatched ramps", ramp_lines(plan, found.unmatched_ramps))
+    + section("Exit signs", sign_lines(plan, found.signs))
 }
 
 fn summary(plan: Drawing) -> Text {
@@ -32,4 +35,28 @@ fn ramp_lines(plan: Drawing, unmatched: [Unmatched]) -> List<Text> {
   unmatched.flat_map(ramp => ramp.ends.map(end => {
     "{label(plan, end)}: ramp {ramp.name} {ramp.fault.message}"
   }))
+}
+
+fn sign_lines(plan: Drawing, signs: Signs) -> List<Text> {
+  var lines = List<Text>(), junction: Place? = none
+  for car, sign in signs {
+    if junction != car.place { lines.push(label(plan, car.place)) }
+    junction = car.place
+    lines.push("  {approach(plan, car)}: {wording(sign)}")
+  }
+
+  lines
+}
+
+fn approach(plan: Drawing, car: Car) -> Text {
+  side = opposite(car.heading)
+  is_from_space = plan.beside(car.place, side) is :space(_)
+  if is_from_space { "from the space to the {side.name}" } else { "from the {side.name}" }
+}
+
+table wording(sign: Sign) -> Str {
+  :go(:straight) => "straight on"
+  :go(:left)     => "turn left"
+  :go(:right)    => "turn right"
+  :no_way_out    => "no way out"
 }

@@ -1,0 +1,135 @@
+// What the exit sign should say, for each way into each junction.
+import ./grid { Car, Turn, opposite, turned }
+import ./roads { Garage }
+import ./routes { can_exit, can_exit_within, can_move, measures_exits }
+import ./search { Visits, is_within }
+import ./spaces
+
+pub type Sign = go(Turn) | no_way_out
+
+// Each sign is kept under the car that reads it, which has just come into the junction.
+pub type Signs = Map<Car, Sign>
+
+// Where a driver is after one move, who follows the arrows and does as the signs say.
+pub spec fn obey(garage: Garage, signs: Signs, car: Car) -> Car? {
+  match garage.plan.at(car.place) {
+    :arrow(pointing) => garage.drive(car, pointing)
+    :junction if signs.get(car) is some(:go(turn)) => garage.drive(car, turned(car.heading, turn))
+    else => none
+  }
+}
+
+pub spec fn leads_out_within(garage: Garage, signs: Signs, car: Car, moves: Int) -> Bool {
+  if moves < 0 { return false }
+  garage.plan.at(car.place) is :exit
+    or (obey(garage, signs, car) is some(next) and leads_out_within(garage, signs, next, moves - 1))
+}
+
+// From here, the signs get a driver out as quickly as any route could.
+pub spec fn shows_best_way(garage: Garage, signs: Signs, car: Car) -> Bool {
+  every moves: Int {
+    if can_exit_within(garage, car, moves) { leads_out_within(garage, signs, car, moves) }
+  }
+}
+
+pub fn plan(garage: Garage, ways_out: Visits) -> Signs {
+  proved require measures_exits(garage, ways_out)
+
+  claim every car: Car { result.has(car) == is_approach(garage, car) }
+  claim every car, sign in result { (sign is :no_way_out) == not can_exit(garage, car) }
+  claim every car: Car {
+    if garage.plan.at(car.place) is :arrow(_) or result.has(car) {
+      shows_best_way(garage, result, car)
+    }
+  }
+
+  var signs = Signs()
+  cars = garage.cars()
+  for index, arriving in cars {
+    invariant every car: Car {
+      signs.has(car) == (cars[..index].has(car) and is_approach(garage, car))
+    }
+
+    invariant every car, sign in signs { is_right(garage, ways_out, car, sign) }
+
+    if is_approach(garage, arriving) { signs[arriving] = sign_for(garage, ways_out, arriving) }
+  }
+
+  prove every car, visit in ways_out { can_exit_within(garage, car, visit.steps) }
+  prove every car: Car {
+    every moves: Int {
+      if (garage.plan.at(car.place) is :arrow(_) | :exit or signs.has(car))
+          and can_exit_within(garage, car, moves) {
+        leads_out_within(garage, signs, car, moves)
+      }
+    }
+  } by {
+    signs_lead_out(garage, ways_out, signs, car, moves)
+  }
+
+  signs
+}
+
+// Whether a car can come into a junction like this, from a lane or from a space.
+pub fn is_approach(garage: Garage, car: Car) -> Bool {
+  claim if result { garage.plan.at(car.place) is :junction }
+  claim every from: Car {
+    if can_move(garage, from, car) and garage.plan.at(car.place) is :junction { result }
+  }
+
+  if garage.plan.at(car.place) is not :junction { return false }
+  behind = car.place.beside(opposite(car.heading)) else return false
+  match garage.plan.at(behind) {
+    :arrow(pointing) => pointing == car.heading
+    :junction | :entrance => true
+    :space(_) => spaces.opening(garage.plan, behind) == :toward(car.heading)
+    :exit | :barrier | :ramp(_) | :wall => false
+  }
+}
+
+// Of equally short routes, this takes the first in the order of Turn's cases.
+fn sign_for(garage: Garage, ways_out: Visits, car: Car) -> Sign {
+  proved require measures_exits(garage, ways_out)
+  proved require garage.plan.at(car.place) is :junction
+
+  claim is_right(garage, ways_out, car, result)
+
+  here = ways_out.get(car) else return :no_way_out
+  prove can_exit_within(garage, car, here.steps)
+  prove any turn in Turn.all { is_closer(garage, ways_out, car, turn, here.steps) }
+  best = Turn.all.first_where(turn => is_closer(garage, ways_out, car, turn, here.steps))
+  :go(best else panic("a junction with a way out has a turn that leads closer to it"))
+}
+
+fn is_closer(garage: Garage, ways_out: Visits, car: Car, turn: Turn, steps: Size) -> Bool {
+  garage.drive(car, turned(car.heading, turn)) is some(next)
+    and ways_out.get(next) is some(there)
+    and there.steps < steps
+}
+
+spec fn is_right(garage: Garage, ways_out: Visits, car: Car, sign: Sign) -> Bool {
+  match sign {
+    :go(turn) =>
+      ways_out.get(car) is some(here) and is_closer(garage, ways_out, car, turn, here.steps)
+    :no_way_out => not ways_out.has(car)
+  }
+}
+
+proof fn signs_lead_out(garage: Garage, ways_out: Visits, signs: Signs, car: Car, moves: Int) {
+  require measures_exits(garage, ways_out)
+  require every other: Car { signs.has(other) == is_approach(garage, other) }
+  require every other, sign in signs { is_right(garage, ways_out, other, sign) }
+  decreases max(moves + 1, 0)
+
+  claim if (garage.plan.at(car.place) is :arrow(_) | :exit or signs.has(car))
+      and can_exit_within(garage, car, moves) {
+    leads_out_within(garage, signs, car, moves)
+  }
+
+  if moves >= 0 and obey(garage, signs, car) is some(next) {
+    prove can_move(garage, car, next)
+    prove is_within(ways_out, car, moves) == can_exit_within(garage, car, moves)
+    prove is_within(ways_out, next, moves - 1) == can_exit_within(garage, next, moves - 1)
+    signs_lead_out(garage, ways_out, signs, next, moves - 1)
+  }
+}

@@ -1,0 +1,41 @@
+import ./helpers { car_at, garage_of }
+
+fn signs_of(rows: [Str]) -> Signs {
+  garage = garage_of(rows)
+  plan(garage, routes.to_exits(garage))
+}
+
+test "left and right are the driver's, whichever way they come" {
+  expect signs_of([".O.", ">+<", ".^."]) == Map.of_pairs([
+    (car_at(3, 2, :north), Sign.go(:straight)),
+    (car_at(3, 2, :east), Sign.go(:left)),
+    (car_at(3, 2, :west), Sign.go(:right)),
+  ])
+  expect signs_of([".v.", ">+O", ".^."]) == Map.of_pairs([
+    (car_at(3, 2, :north), Sign.go(:right)),
+    (car_at(3, 2, :east), Sign.go(:straight)),
+    (car_at(3, 2, :south), Sign.go(:left)),
+  ])
+}
+
+test "the nearest exit wins, and a tie goes straight on, or else left" {
+  arriving = car_at(3, 2, :east)
+  expect signs_of([".", ">+>O", ".O"])[arriving] == :go(:right)
+  expect signs_of([".O", ">+O", ".O"])[arriving] == :go(:straight)
+  expect signs_of([".O", ">+", ".O"])[arriving] == :go(:left)
+}
+
+test "a sign steers round a barrier, or says that there's no way out" {
+  expect signs_of([">+>XO", ".v", ".>>>O"])[car_at(2, 2, :east)] == :go(:right)
+  expect signs_of([">+>XO"])[car_at(2, 2, :east)] == :no_way_out
+}
+
+test "an exit that's behind the driver is no way out" {
+  signs = signs_of(["O++", ".^"])
+  expect signs[car_at(2, 3, :east)] == :no_way_out
+}
+
+test "a space that opens onto a junction has a sign, and one that backs onto it has none" {
+  expect signs_of(["P", "+O"]) == Map.of_pairs([(car_at(3, 1, :south), Sign.go(:left))])
+  expect signs_of(["N", "+O"]).is_empty()
+}
