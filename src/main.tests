@@ -9,7 +9,7 @@ fn with_tool(scene: fn()) {
 
 test "reads a file, or standard input" with scenarios {
   with_tool(() => {
-    expected = CommandResult { stdout: "1 level, 2 spaces.\n" }
+    expected = CommandResult { stdout: "1 level, 2 spaces, 2 usable.\n" }
     expect run_command("garage.txt") == expected
     expect run_command("", input: sound_garage) == expected
     expect run_command("-", input: sound_garage) == expected
@@ -21,7 +21,7 @@ test "an unmatched ramp is listed at each of its ends, and exits with 1" with sc
     expect run_command("", input: "Level 1\nO<I>a\nLevel 2\nI>a") == CommandResult {
       exit_code: 1,
       stdout: """
-        2 levels, 0 spaces.
+        2 levels, 0 spaces, 0 usable.
 
         Unmatched ramps
           Level 1, line 2, column 5: ramp a has arrows pointing into both ends
@@ -35,7 +35,7 @@ test "an unmatched ramp is listed at each of its ends, and exits with 1" with sc
 test "each junction is listed with a sign for each way in" with scenarios {
   with_tool(() => {
     expect run_command("", input: "Level G\n..P\nI>+>+O\n..I.I").stdout == """
-      1 level, 1 space.
+      1 level, 1 space, 1 usable.
 
       Exit signs
         Level G, line 3, column 3
@@ -47,6 +47,25 @@ test "each junction is listed with a sign for each way in" with scenarios {
           from the west: straight on
 
       """
+  })
+}
+
+test "spaces that can't be used are listed in runs, with the reason" with scenarios {
+  with_tool(() => {
+    result = run_command("", input: "Level 1\n.PP.PPPPP.P\nI>>>>X>X>O\n........P\n.......I>O")
+    expect result.exit_code == 1
+    expect result.stdout.contains("""
+      Spaces that can't be used
+        Level 1, line 2, columns 2-3: can be reached, but not left
+        Level 1, line 2, column 5: can be reached, but not left
+        Level 1, line 2, column 6: blocked by a barrier
+        Level 1, line 2, column 7: can't be reached or left
+        Level 1, line 2, column 8: blocked by a barrier
+        Level 1, line 2, column 9: can be left, but not reached
+        Level 1, line 2, column 11: not open to any lane
+        Level 1, line 4, column 9: unclear which lane is meant, so draw N, E, S or W for the open side
+
+      """)
   })
 }
 

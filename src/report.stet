@@ -2,19 +2,22 @@
 import printf
 import ./drawing { Drawing }
 import ./grid { Car, Place, opposite }
+import ./parking { Space }
 import ./ramps { Unmatched }
 import ./signs { Sign, Signs }
 import ./survey { Survey }
 
 pub fn write(plan: Drawing, found: Survey) -> Text {
-  summary(plan)
+  summary(plan, found)
     + section("Unmatched ramps", ramp_lines(plan, found.unmatched_ramps))
+    + section("Spaces that can't be used", unusable_space_lines(plan, found.spaces))
     + section("Exit signs", sign_lines(plan, found.signs))
 }
 
-fn summary(plan: Drawing) -> Text {
-  space_count = plan.squares.count((_, square) => square is :space(_))
-  "{plan.levels.size.with_noun("level", "levels")}, {space_count.with_noun("space", "spaces")}.\n"
+fn summary(plan: Drawing, found: Survey) -> Text {
+  levels = plan.levels.size.with_noun("level", "levels")
+  spaces = found.spaces.size.with_noun("space", "spaces")
+  "{levels}, {spaces}, {found.spaces.count(space => space.is_usable()).with_commas()} usable.\n"
 }
 
 // A section with nothing in it is left out.
@@ -35,6 +38,51 @@ fn ramp_lines(plan: Drawing, unmatched: [Unmatched]) -> List<Text> {
   unmatched.flat_map(ramp => ramp.ends.map(end => {
     "{label(plan, end)}: ramp {ramp.name} {ramp.fault.message}"
   }))
+}
+
+table access(is_reachable: Bool, is_leavable: Bool) -> Str {
+  true  | true  => "usable"
+  true  | false => "can be reached, but not left"
+  false | true  => "can be left, but not reached"
+  false | false => "can't be reached or left"
+}
+
+fn verdict(plan: Drawing, space: Space) -> Str {
+  match space.opening {
+    :no_lane => "not open to any lane"
+    :unclear => "unclear which lane is meant, so draw N, E, S or W for the open side"
+    :toward(side) if plan.beside(space.place, side) is :barrier => "blocked by a barrier"
+    :toward(_) => access(space.is_reachable, space.is_leavable)
+  }
+}
+
+// Spaces that are side by side on a line of the drawing, and have the same thing said of them.
+type Run { first: Place, last_column: Int, remark: Text }
+
+fn runs_of(plan: Drawing, spaces: [Space], remark_on: fn(Space) -> Text) -> List<Text> {
+  var runs = List<Run>()
+  for space in spaces {
+    remark = remark_on(space)
+    if edit runs.last() is some(run)
+        and run.first.line == space.place.line
+        and run.last_column + 1 == space.place.column
+        and run.remark == remark {
+      run.last_column = space.place.column
+    } else {
+      runs.push(Run { first: space.place, last_column: space.place.column, remark })
+    }
+  }
+
+  runs.map(run => "{run_label(plan, run)}: {run.remark}")
+}
+
+fn run_label(plan: Drawing, run: Run) -> Text {
+  if run.last_column == run.first.column { return label(plan, run.first) }
+  "{line_label(plan, run.first)}, columns {run.first.column}-{run.last_column}"
+}
+
+fn unusable_space_lines(plan: Drawing, spaces: [Space]) -> List<Text> {
+  runs_of(plan, spaces.filter(space => not space.is_usable()), space => verdict(plan, space))
 }
 
 fn sign_lines(plan: Drawing, signs: Signs) -> List<Text> {
