@@ -27,6 +27,12 @@ test "an unmatched ramp is listed at each of its ends, and exits with 1" with sc
           Level 1, line 2, column 5: ramp a has arrows pointing into both ends
           Level 2, line 4, column 3: ramp a has arrows pointing into both ends
 
+        Traps
+          Level 1, line 2, column 3: no way out after going east from here
+          Level 1, line 2, column 4: dead end at ramp a, which is closed or unmatched
+          Level 2, line 4, column 1: this entrance leads to no exit
+          Level 2, line 4, column 2: dead end at ramp a, which is closed or unmatched
+
         """,
     }
   })
@@ -66,6 +72,21 @@ test "spaces that can't be used are listed in runs, with the reason" with scenar
         Level 1, line 4, column 9: unclear which lane is meant, so draw N, E, S or W for the open side
 
       """)
+  })
+}
+
+test "a dead end says what's in the way" with scenarios {
+  (lane, wording) = each(
+    ("I>X", "dead end at a barrier"),
+    ("I><", "dead end at an oncoming arrow"),
+    ("I>I", "dead end at an entrance"),
+    ("I>#", "dead end"),
+    ("I+#", "dead end for drivers from the west"),
+  )
+  with_tool(() => {
+    result = run_command("", input: "Level 1\n{lane}\n\nI>O")
+    expect result.exit_code == 1
+    expect result.stdout.contains("  Level 1, line 2, column 2: {wording}\n")
   })
 }
 

@@ -6,10 +6,12 @@ import ./parking { Space }
 import ./ramps { Unmatched }
 import ./signs { Sign, Signs }
 import ./survey { Survey }
+import ./traps { Trap }
 
 pub fn write(plan: Drawing, found: Survey) -> Text {
   summary(plan, found)
     + section("Unmatched ramps", ramp_lines(plan, found.unmatched_ramps))
+    + section("Traps", found.traps.map(trap => trap_line(plan, trap)))
     + section("Spaces that can't be used", unusable_space_lines(plan, found.spaces))
     + section("Exit signs", sign_lines(plan, found.signs))
 }
@@ -38,6 +40,26 @@ fn ramp_lines(plan: Drawing, unmatched: [Unmatched]) -> List<Text> {
   unmatched.flat_map(ramp => ramp.ends.map(end => {
     "{label(plan, end)}: ramp {ramp.name} {ramp.fault.message}"
   }))
+}
+
+fn trap_line(plan: Drawing, trap: Trap) -> Text {
+  match trap {
+    :bad_entrance(place) => "{label(plan, place)}: this entrance leads to no exit"
+    :wrong_turn(place, toward) =>
+      "{label(plan, place)}: no way out after going {toward.name} from here"
+    :dead_end(car) => "{label(plan, car.place)}: {dead_end(plan, car)}"
+  }
+}
+
+fn dead_end(plan: Drawing, car: Car) -> Text {
+  if plan.at(car.place) is :junction { return "dead end for drivers {approach(plan, car)}" }
+  match plan.beside(car.place, car.heading) {
+    :barrier => "dead end at a barrier"
+    :arrow(_) => "dead end at an oncoming arrow"
+    :ramp(name) => "dead end at ramp {name}, which is closed or unmatched"
+    :entrance => "dead end at an entrance"
+    :space(_) | :wall | :junction | :exit => "dead end"
+  }
 }
 
 table access(is_reachable: Bool, is_leavable: Bool) -> Str {

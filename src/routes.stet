@@ -22,10 +22,12 @@ pub spec fn can_arrive_within(garage: Garage, starts: [Car], car: Car, moves: In
 }
 
 pub spec fn can_exit(garage: Garage, car: Car) -> Bool {
+  opaque
   any moves: Int { can_exit_within(garage, car, moves) }
 }
 
 pub spec fn can_arrive(garage: Garage, starts: [Car], car: Car) -> Bool {
+  opaque
   any moves: Int { can_arrive_within(garage, starts, car, moves) }
 }
 
@@ -157,6 +159,49 @@ proof fn search_finds_arrivals(
       is_within(visits, from, moves - 1) == can_arrive_within(garage, starts, from, moves - 1)
     } by {
       search_finds_arrivals(garage, links, starts, visits, from, moves - 1)
+    }
+  }
+}
+
+pub proof fn more_starts_reach_more(garage: Garage, some_starts: [Car], starts: [Car]) {
+  require every start in some_starts { starts.has(start) }
+
+  claim every car: Car {
+    if can_arrive(garage, some_starts, car) { can_arrive(garage, starts, car) }
+  }
+
+  prove every car: Car {
+    every moves: Int {
+      if can_arrive_within(garage, some_starts, car, moves) {
+        can_arrive_within(garage, starts, car, moves)
+      }
+    }
+  } by {
+    more_starts_reach_as_soon(garage, some_starts, starts, car, moves)
+  }
+}
+
+proof fn more_starts_reach_as_soon(
+  garage: Garage,
+  some_starts: [Car],
+  starts: [Car],
+  car: Car,
+  moves: Int,
+) {
+  require every start in some_starts { starts.has(start) }
+  decreases max(moves + 1, 0)
+
+  claim if can_arrive_within(garage, some_starts, car, moves) {
+    can_arrive_within(garage, starts, car, moves)
+  }
+
+  if moves >= 0 {
+    prove every from: Car {
+      if can_arrive_within(garage, some_starts, from, moves - 1) {
+        can_arrive_within(garage, starts, from, moves - 1)
+      }
+    } by {
+      more_starts_reach_as_soon(garage, some_starts, starts, from, moves - 1)
     }
   }
 }

@@ -117,6 +117,7 @@ spec fn is_right(garage: Garage, ways_out: Visits, car: Car, sign: Sign) -> Bool
 
 proof fn signs_lead_out(garage: Garage, ways_out: Visits, signs: Signs, car: Car, moves: Int) {
   require measures_exits(garage, ways_out)
+  require moves <= Int.max_value()
   require every other: Car { signs.has(other) == is_approach(garage, other) }
   require every other, sign in signs { is_right(garage, ways_out, other, sign) }
   decreases max(moves + 1, 0)

@@ -1,12 +1,18 @@
 // Gathers all that there is to say about a drawing.
-import ./grid { Place }
+import ./grid { Car, Place }
 import ./parking { Space, can_leave, can_reach }
 import ./ramps { Unmatched }
 import ./roads { Garage }
-import ./routes { entering_cars }
+import ./routes { can_arrive, can_exit, entering_cars }
 import ./signs { Signs, leads_out_within }
+import ./traps { Trap, is_trap_for }
 
-pub data Survey { unmatched_ramps: List<Unmatched>, spaces: List<Space>, signs: Signs }
+pub data Survey {
+  unmatched_ramps: List<Unmatched>,
+  traps: List<Trap>,
+  spaces: List<Space>,
+  signs: Signs,
+}
 
 pub fn of(garage: Garage) -> Survey {
   // Every space is judged, and is usable exactly if a driver can both reach it and leave.
@@ -28,14 +34,49 @@ pub fn of(garage: Garage) -> Survey {
     }
   }
 
+  // No trap is left out, and if there are none, anyone who drives in can always get out again.
+  claim every car: Car {
+    every trap: Trap {
+      if garage.can_hold(car)
+          and can_arrive(garage, entering_cars(garage), car)
+          and is_trap_for(garage, car, trap) {
+        result.traps.has(trap)
+      }
+    }
+  }
+
+  claim if result.traps.is_empty() {
+    every car: Car {
+      if can_arrive(garage, entering_cars(garage), car) { can_exit(garage, car) }
+    }
+  }
+
   ways_out = routes.to_exits(garage)
+  entering = entering_cars(garage)
+  spaces = parking.assess(garage, entering, ways_out)
+
+  // A car that pulls out onto a junction may have a turn open to it that no other car has.
+  leaving = spaces.filter(space => space.is_reachable).filter_map(space => space.departure(garage))
+  spec entrances = entering
+  starts = entering + leaving
+  found = traps.find(garage, starts, ways_out)
+  proof routes.more_starts_reach_more(garage, entrances, starts)
+  prove if found.is_empty() {
+    every car: Car {
+      if can_arrive(garage, entrances, car) { can_exit(garage, car) }
+    }
+  } by {
+    traps.nobody_is_stuck(garage, entrances)
+  }
+
   Survey {
     unmatched_ramps: garage.unmatched_ramps,
-    spaces: parking.assess(garage, entering_cars(garage), ways_out),
+    traps: found,
+    spaces,
     signs: signs.plan(garage, ways_out),
   }
 }
 
 pub fn Survey.is_all_clear(self) -> Bool {
-  @unmatched_ramps.is_empty() and @spaces.all(space => space.is_usable())
+  @unmatched_ramps.is_empty() and @traps.is_empty() and @spaces.all(space => space.is_usable())
 }
