@@ -20,6 +20,43 @@ pub data Ramps { landings: Map<Place, Car>, unmatched: List<Unmatched> }
 type End = leads_in | leads_out(landing: Car) | barred | unclear
 type Verdict = open(start: Place, landing: Car) | closed | unmatched(Fault)
 
+pub spec fn comes_out_of(plan: Drawing, end: Place, car: Car) -> Bool {
+  end.beside(car.heading) == car.place and plan.at(car.place) == :arrow(car.heading)
+}
+
+// These are the ramp's two ends, and it has no others.
+pub spec fn is_pair(plan: Drawing, name: Char, first: Place, second: Place) -> Bool {
+  opaque
+  first != second and every place: Place {
+    (plan.at(place) == :ramp(name)) == (place == first or place == second)
+  }
+}
+
+pub spec fn is_listed(unmatched: [Unmatched], name: Char) -> Bool {
+  any ramp in unmatched { ramp.name == name }
+}
+
+// A car that drives in at `start` comes out of the other end of the same ramp, which isn't listed.
+pub spec fn is_sound_landing(
+  plan: Drawing,
+  unmatched: [Unmatched],
+  start: Place,
+  landing: Car,
+) -> Bool {
+  plan.at(start) is :ramp(name) and not is_listed(unmatched, name) and any end: Place {
+    is_pair(plan, name, start, end) and comes_out_of(plan, end, landing)
+  }
+}
+
+// A ramp is listed unless it has exactly two ends.
+pub spec fn lists_odd_ramps(plan: Drawing, unmatched: [Unmatched]) -> Bool {
+  every place: Place {
+    if plan.at(place) is :ramp(name) {
+      is_listed(unmatched, name) or any other: Place { is_pair(plan, name, place, other) }
+    }
+  }
+}
+
 fn way_out(plan: Drawing, end: Place, side: Direction) -> Car? {
   place = try end.beside(side)
   if plan.at(place) == :arrow(side) { Car { place, heading: side } } else { none }
@@ -38,6 +75,11 @@ fn kind_of_end(plan: Drawing, end: Place) -> End {
 }
 
 fn judge(plan: Drawing, ends: [Place]) -> Verdict {
+  claim if result is not :unmatched(_) { ends.size == 2 and ends[0] != ends[1] }
+  claim if result is :open(start, landing) {
+    ends.has(start) and any end in ends { end != start and comes_out_of(plan, end, landing) }
+  }
+
   if ends.size > 2 { return :unmatched(:too_many_ends) }
   [first, second] = ends else return :unmatched(:one_end)
   if plan.level_of(first) == plan.level_of(second) { return :unmatched(:same_level) }
@@ -53,8 +95,21 @@ fn judge(plan: Drawing, ends: [Place]) -> Verdict {
 }
 
 fn ends_by_name(plan: Drawing) -> Map<Char, List<Place>> {
+  claim every name: Char {
+    every place: Place {
+      (result.get(name) is some(ends) and ends.has(place)) == (plan.at(place) == :ramp(name))
+    }
+  }
+
   var ends = Map<Char, List<Place>>()
   for place, square in plan.squares {
+    invariant every name: Char {
+      every end: Place {
+        (ends.get(name) is some(found) and found.has(end))
+          == (not _rest.has(end) and plan.at(end) == :ramp(name))
+      }
+    }
+
     if square is :ramp(name) { ends.get_or_insert(name, []).push(place) }
   }
 
@@ -62,10 +117,33 @@ fn ends_by_name(plan: Drawing) -> Map<Char, List<Place>> {
 }
 
 pub fn pair_up(plan: Drawing) -> Ramps {
-  claim every _, landing in result.landings { plan.at(landing.place) == :arrow(landing.heading) }
+  claim every start, landing in result.landings {
+    is_sound_landing(plan, result.unmatched, start, landing)
+  }
+
+  claim lists_odd_ramps(plan, result.unmatched)
 
   var ramps = Ramps { landings: Map(), unmatched: [] }
-  for name, ends in ends_by_name(plan) {
+  named_ends = ends_by_name(plan)
+  for name, ends in named_ends {
+    invariant every ramp in ramps.unmatched { not _rest.has(ramp.name) }
+    invariant every start, landing in ramps.landings {
+      plan.at(start) is :ramp(done)
+        and not _rest.has(done)
+        and is_sound_landing(plan, ramps.unmatched, start, landing)
+    }
+
+    invariant every place: Place {
+      if plan.at(place) is :ramp(done) and not _rest.has(done) {
+        is_listed(ramps.unmatched, done) or any other: Place { is_pair(plan, done, place, other) }
+      }
+    }
+
+    prove every place: Place { ends.has(place) == (plan.at(place) == :ramp(name)) }
+    prove if ends.size == 2 and ends[0] != ends[1] {
+      is_pair(plan, name, ends[0], ends[1]) and is_pair(plan, name, ends[1], ends[0])
+    }
+
     match judge(plan, ends) {
       :open(start, landing) => ramps.landings[start] = landing
       :closed => {}

@@ -1,14 +1,17 @@
 // The movements that the drawing permits.
 import ./drawing { Drawing }
 import ./grid { Car, Direction, Place, opposite }
-import ./ramps { Unmatched }
+import ./ramps { Unmatched, is_sound_landing, lists_odd_ramps }
 
 pub type Garage {
   pub readonly plan: Drawing,
   pub readonly landings: Map<Place, Car>,
   pub readonly unmatched_ramps: List<Unmatched>,
 }
-  claim every _, landing in @landings { @plan.at(landing.place) == :arrow(landing.heading) }
+  claim every start, landing in @landings {
+    is_sound_landing(@plan, @unmatched_ramps, start, landing)
+  }
+  claim lists_odd_ramps(@plan, @unmatched_ramps)
 
 pub fn Garage.new(take plan: Drawing) -> Garage {
   claim identical(result.plan, old plan)
