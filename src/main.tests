@@ -90,6 +90,24 @@ test "a dead end says what's in the way" with scenarios {
   })
 }
 
+test "a gap in the drawing is a problem, even if nobody is trapped" with scenarios {
+  with_tool(() => {
+    expect run_command("", input: "Level 1\n>O") == CommandResult {
+      exit_code: 1,
+      stdout: """
+        1 level, 0 spaces, 0 usable.
+
+        Gaps in the drawing
+          There's no entrance (I).
+          Level 1, line 2, column 1: nothing leads into this lane. Is a + missing?
+
+        """,
+    }
+
+    expect run_command("", input: "Level 1\nI").stdout.contains("  There's no exit (O).\n")
+  })
+}
+
 test "input that can't be read gives no report, and exits with 2" with scenarios {
   with_tool(() => {
     expect run_command("x")

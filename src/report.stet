@@ -1,6 +1,7 @@
 // Puts a survey into words.
 import printf
 import ./drawing { Drawing }
+import ./gaps { Gap }
 import ./grid { Car, Place, opposite }
 import ./parking { Space }
 import ./ramps { Unmatched }
@@ -10,6 +11,7 @@ import ./traps { Trap }
 
 pub fn write(plan: Drawing, found: Survey) -> Text {
   summary(plan, found)
+    + section("Gaps in the drawing", found.gaps.map(gap => gap_line(plan, gap)))
     + section("Unmatched ramps", ramp_lines(plan, found.unmatched_ramps))
     + section("Traps", found.traps.map(trap => trap_line(plan, trap)))
     + section("Spaces that can't be used", unusable_space_lines(plan, found.spaces))
@@ -35,6 +37,14 @@ fn line_label(plan: Drawing, place: Place) -> Text {
 }
 
 fn label(plan: Drawing, place: Place) -> Text { "{line_label(plan, place)}, column {place.column}" }
+
+fn gap_line(plan: Drawing, gap: Gap) -> Text {
+  match gap {
+    :no_entrance => "There's no entrance (I)."
+    :no_exit => "There's no exit (O)."
+    :loose_lane(place) => "{label(plan, place)}: nothing leads into this lane. Is a + missing?"
+  }
+}
 
 fn ramp_lines(plan: Drawing, unmatched: [Unmatched]) -> List<Text> {
   unmatched.flat_map(ramp => ramp.ends.map(end => {

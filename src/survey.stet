@@ -1,4 +1,5 @@
 // Gathers all that there is to say about a drawing.
+import ./gaps { Gap }
 import ./grid { Car, Place }
 import ./parking { Space, can_leave, can_reach }
 import ./ramps { Unmatched }
@@ -8,6 +9,7 @@ import ./signs { Signs, leads_out_within }
 import ./traps { Trap, is_trap_for }
 
 pub data Survey {
+  gaps: List<Gap>,
   unmatched_ramps: List<Unmatched>,
   traps: List<Trap>,
   spaces: List<Space>,
@@ -70,6 +72,7 @@ pub fn of(garage: Garage) -> Survey {
   }
 
   Survey {
+    gaps: gaps.find(garage),
     unmatched_ramps: garage.unmatched_ramps,
     traps: found,
     spaces,
@@ -78,5 +81,8 @@ pub fn of(garage: Garage) -> Survey {
 }
 
 pub fn Survey.is_all_clear(self) -> Bool {
-  @unmatched_ramps.is_empty() and @traps.is_empty() and @spaces.all(space => space.is_usable())
+  @gaps.is_empty()
+    and @unmatched_ramps.is_empty()
+    and @traps.is_empty()
+    and @spaces.all(space => space.is_usable())
 }

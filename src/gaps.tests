@@ -1,0 +1,15 @@
+import ./helpers { garage_of }
+
+test "a garage needs an entrance and an exit" {
+  expect find(garage_of(["P"])) == [:no_entrance, :no_exit]
+  expect find(garage_of(["I>X"])) == [:no_exit]
+}
+
+test "a fork without a +, and a lane that only runs past one, start from nowhere" {
+  expect find(garage_of(["I>>>O", "..v", "..O"])) == [:loose_lane(Place { line: 3, column: 3 })]
+  expect find(garage_of(["I>+>O", "..>X"])) == [:loose_lane(Place { line: 3, column: 3 })]
+}
+
+test "a lane may begin at a junction, a bend, a barrier or a ramp" {
+  expect find(garage_of(["I>+>v", "..X.>O", "..>O.a>O"])).is_empty()
+}
