@@ -1,4 +1,4 @@
-// garage [FILE]
+// garage [--spaces] [FILE]
 //
 // This is the only module that reads or prints.
 import cli
@@ -9,9 +9,19 @@ import ./report
 import ./roads { Garage }
 import ./survey
 
-// Checks a drawing of a one-way parking garage.
+// Checks a drawing of a one-way parking garage, and says what its exit signs should read.
+//
+// Begin each level with a line such as "Level 1", and draw it with these:
+//   > < ^ v   one-way lane       +         junction
+//   I         entrance           O         exit
+//   P         parking space      N E S W   space that's open on that side
+//   X         barrier            # .       wall, or nothing
+//   a-z 0-9   end of a ramp, matched by the same symbol on another level
+//
+// Exits with 0 if all is well, 1 if it lists problems, or 2 if the drawing can't be read.
 data Options {
   file: cli.FileOrDash?,  // the drawing, or standard input if it's left out
+  spaces: Bool,           // also list every space, with the side that opens onto its lane
 }
 
 Options is cli.Cli { file as "FILE" }
@@ -33,7 +43,9 @@ fn main() -> u8 {
   plan = drawing.parse(input) catch mistake { return complain(bad_input_code, mistake.message()) }
   garage = Garage(plan)
   found = survey.of(garage)
-  io.with_stdout(add => add(report.write(garage.plan, found))) catch e {
+  var text = report.write(garage.plan, found)
+  if options.spaces { text += report.list_spaces(garage.plan, found) }
+  io.with_stdout(add => add(text)) catch e {
     return complain(lost_output_code, "the report is incomplete: {e}")
   }
 

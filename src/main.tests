@@ -108,6 +108,19 @@ test "a gap in the drawing is a problem, even if nobody is trapped" with scenari
   })
 }
 
+test "--spaces says which side of each space is open" with scenarios {
+  with_tool(() => {
+    expect run_command("--spaces", input: "Level 1\nPPPP\nI>>vP\n.P.O").stdout.ends_with("""
+      All spaces
+        Level 1, line 2, column 1: not open to any lane
+        Level 1, line 2, columns 2-4: open to the south; usable
+        Level 1, line 3, column 5: open to the west; usable
+        Level 1, line 4, column 2: open to the north; usable
+
+      """)
+  })
+}
+
 test "input that can't be read gives no report, and exits with 2" with scenarios {
   with_tool(() => {
     expect run_command("x")

@@ -18,6 +18,13 @@ pub fn write(plan: Drawing, found: Survey) -> Text {
     + section("Exit signs", sign_lines(plan, found.signs))
 }
 
+pub fn list_spaces(plan: Drawing, found: Survey) -> Text {
+  section("All spaces", runs_of(plan, found.spaces, space => match space.opening {
+    :toward(side) => "open to the {side.name}; {verdict(plan, space)}"
+    :no_lane | :unclear => verdict(plan, space)
+  }))
+}
+
 fn summary(plan: Drawing, found: Survey) -> Text {
   levels = plan.levels.size.with_noun("level", "levels")
   spaces = found.spaces.size.with_noun("space", "spaces")
