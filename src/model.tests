@@ -1,0 +1,125 @@
+// A slow, plain driver that works on the characters of a drawing, and shares no code with the
+// program. A step is (lines down, columns right), and lines and columns are counted from 1.
+
+pub type Spot = (Int, Int)
+pub type Step = (Int, Int)
+pub data Driver { spot: Spot, facing: Step }
+pub data Page { lines: List<Text> }
+
+pub const compass: List<(Text, Step)> = [
+  ("north", (-1, 0)),
+  ("east", (0, 1)),
+  ("south", (1, 0)),
+  ("west", (0, -1)),
+]
+
+pub const steps: List<Step> = compass.map(point => point.1)
+
+pub fn after(spot: Spot, step: Step) -> Spot { (spot.0 + step.0, spot.1 + step.1) }
+pub fn back(step: Step) -> Step { (-step.0, -step.1) }
+pub fn to_left(step: Step) -> Step { (-step.1, step.0) }
+
+pub fn arrow_for(step: Step) -> u8 { "^>v<"[steps.find(step) else panic("not a step")] }
+fn pointing(symbol: u8) -> Step? { steps[try "^>v<".find(symbol)] }
+
+pub fn Page.at(self, spot: Spot) -> u8 {
+  line = @lines.get(spot.0 - 1) else return '.'
+  if line.starts_with("Level") { '.' } else { line.get(spot.1 - 1) else '.' }
+}
+
+pub fn Page.spots_of(self, symbols: Str) -> List<Spot> {
+  var spots = List<Spot>()
+  for index, line in @lines {
+    for column in 1..=line.size {
+      if symbols.bytes.has(@at((index + 1, column))) { spots.push((index + 1, column)) }
+    }
+  }
+
+  spots
+}
+
+fn Page.level(self, spot: Spot) -> Int { @lines[..spot.0].count(line => line.starts_with("Level")) }
+
+fn Page.arrows_in(self, end: Spot) -> List<Step> {
+  steps.filter(step => @at(after(end, back(step))) == arrow_for(step))
+}
+
+fn Page.arrows_out(self, end: Spot) -> List<Step> {
+  steps.filter(step => @at(after(end, step)) == arrow_for(step))
+}
+
+fn Page.take_ramp(self, start: Spot) -> Driver? {
+  others = @spots_of("{Char(@at(start))}").filter(spot => spot != start)
+  [end] = others else return none
+  if @level(start) == @level(end) { return none }
+  if not @arrows_out(start).is_empty() or not @arrows_in(end).is_empty() { return none }
+  [step] = @arrows_out(end) else return none
+  Driver { spot: after(end, step), facing: step }
+}
+
+pub fn Page.go(self, driver: Driver, step: Step) -> Driver? {
+  here = @at(driver.spot)
+  spot = after(driver.spot, step)
+  there = @at(spot)
+  if pointing(here) is some(arrow) {
+    if step != arrow or there == arrow_for(back(step)) { return none }
+    if there is 'a' | 'b' { return @take_ramp(spot) }
+    if pointing(there) is some(facing) { return Driver { spot, facing } }
+  } else if not (here == 'I' or (here == '+' and step != back(driver.facing))) {
+    return none
+  }
+
+  is_open = there == '+' or there == arrow_for(step) or (there == 'O' and here != 'I')
+  if is_open { Driver { spot, facing: step } } else { none }
+}
+
+// Returns all the drivers that these can become, with the fewest moves that it takes.
+pub fn Page.explore(self, starts: [Driver]) -> Map<Driver, Int> {
+  var moves = Map<Driver, Int>(), wave = copy starts, count = 0
+  while not wave.is_empty() {
+    var next = List<Driver>()
+    for driver in wave {
+      if moves.has(driver) { continue }
+      moves[driver] = count
+      next.append(steps.filter_map(step => @go(driver, step)))
+    }
+
+    wave = next
+    count += 1
+  }
+
+  moves
+}
+
+pub fn Page.moves_to_exit(self, start: Driver) -> Int? {
+  @explore([start]).filter((driver, _) => @at(driver.spot) == 'O').values().min()
+}
+
+fn Page.lane_sides(self, spot: Spot) -> List<Step> {
+  allowed = match @at(spot) {
+    'P' => steps
+    'N' | 'E' | 'S' | 'W' => steps.filter(step => "NESW"[steps.find(step) else 0] == @at(spot))
+    else => []
+  }
+
+  allowed.filter(step => "^>v<+X".bytes.has(@at(after(spot, step))))
+}
+
+pub fn Page.open_side(self, space: Spot) -> Step? {
+  var sides = @lane_sides(space)
+  if sides.size > 1 {
+    sides.retain(side => {
+      @lane_sides(after(space, to_left(side))) == [side]
+        or @lane_sides(after(space, back(to_left(side)))) == [side]
+    })
+  }
+
+  if sides.size == 1 { sides[0] } else { none }
+}
+
+pub fn Page.leave(self, space: Spot) -> Driver? {
+  side = try @open_side(space)
+  spot = after(space, side)
+  if @at(spot) == 'X' or @at(spot) == arrow_for(back(side)) { return none }
+  Driver { spot, facing: pointing(@at(spot)) else side }
+}

@@ -1,0 +1,226 @@
+// Draws random garages, and checks the printed report by driving the model round them.
+import random
+import ./drawing
+import ./model { Driver, Page, Spot, Step, after, arrow_for, back, compass, steps, to_left }
+import ./roads { Garage }
+import ./survey
+
+const side_length = 7
+
+// Draws a wandering lane, with a junction wherever it meets another.
+fn draw_lane(edit level: Map<Spot, u8>, edit rng: random.Rng, first: u8, last: u8) {
+  var spot: Spot = (rng.below(side_length), rng.below(side_length)), step = steps[rng.below(4)]
+  (start, first_step) = (spot, step)
+  for _ in 0..4 + rng.below(14) {
+    spot = after(spot, step)
+    if rng.below(3) == 0 {
+      step = to_left(if rng.below(2) == 0 { step } else { back(step) })
+    }
+
+    for _ in 0..3 {
+      ahead = after(spot, step)
+      if not (0 <= ahead.0 < side_length and 0 <= ahead.1 < side_length) { step = to_left(step) }
+    }
+
+    level[spot] = if level.has(spot) { '+' } else { arrow_for(step) }
+  }
+
+  // Each end gets an arrow of its own, since a ramp needs one.
+  level[start] = arrow_for(first_step)
+  level[after(start, back(first_step))] = first
+  level[spot] = arrow_for(step)
+  level[after(spot, step)] = last
+}
+
+fn random_page(seed: u64) -> Page {
+  var rng = random.new(seed), lines = List<Text>()
+  for number, lanes in ["++bOIOIOIa", "++IOIOIba+"] {
+    var level = Map<Spot, u8>()
+    for ends in lanes.bytes.chunks(2) { draw_lane(edit level, edit rng, ends[0], ends[1]) }
+
+    lines.push("Level {number}")
+    for row in -1..=side_length {
+      var line = ""
+      for column in -1..=side_length {
+        filler = "PPPPPP......NESW"[rng.below(16)]
+        slip = "XXXX^>v<+a"[rng.below(10)]
+        line.add(
+          "{Char(if rng.below(50) == 0 { slip } else { level.get((row, column)) else filler })}"
+        )
+      }
+
+      lines.push(line)
+    }
+  }
+
+  Page { lines }
+}
+
+fn report_on(page: Page) -> Text {
+  garage = Garage(drawing.parse(page.lines.join("\n")))
+  found = survey.of(garage)
+  write(garage.plan, found) + list_spaces(garage.plan, found)
+}
+
+fn lines_under(report: Str, title: Str) -> List<Str> {
+  rest = report.cut_text("\n{title}\n").1 else return []
+  rest.cut_text("\n\n").0.lines().map(line => line.trim())
+}
+
+// Reads a label such as "Level 1, line 4, columns 2-5".
+fn spots_in(label: Str) -> List<Spot> {
+  words = label.split_in(ascii_set(" ,-")).list()
+  numbers = words[2..].filter_map(word => word.to_int())
+  var spots = List<Spot>()
+  for column in numbers[1]..=numbers[numbers.size - 1] { spots.push((numbers[0], column)) }
+  spots
+}
+
+// Returns what's said under a title about each place.
+fn remarks(report: Str, title: Str) -> List<(Spot, Text)> {
+  var found = List<(Spot, Text)>()
+  for line in lines_under(report, title) {
+    (where_it_is, some(remark)) = line.cut_text(": ") else panic("no remark in {line}")
+    for spot in spots_in(where_it_is) { found.push((spot, remark)) }
+  }
+
+  found
+}
+
+fn side_named_in(text: Str) -> Step? { compass.first_where(point => text.contains(point.0))?.1 }
+
+fn printed_signs(report: Str) -> Map<Driver, Text> {
+  var signs = Map<Driver, Text>(), spot: Spot = (0, 0)
+  for line in lines_under(report, "Exit signs") {
+    if line.cut_text(": ") is (from, some(words)) {
+      signs[Driver { spot, facing: back(side_named_in(from) else panic("no side")) }] = words
+    } else {
+      spot = spots_in(line)[0]
+    }
+  }
+
+  signs
+}
+
+// Returns the number of moves to an exit, or none if a sign says that there's no way out.
+fn follow_signs(page: Page, signs: Map<Driver, Text>, start: Driver) -> Int? {
+  var driver = start, seen = Set<Driver>()
+  while page.at(driver.spot) != 'O' {
+    expect seen.add(driver)
+    step = match if page.at(driver.spot) == '+' { signs[driver][..] } else { "straight on" } {
+      "straight on" => driver.facing
+      "turn left" => to_left(driver.facing)
+      "turn right" => back(to_left(driver.facing))
+      else => return none
+    }
+
+    driver = page.go(driver, step) else panic("the signs led to a move that isn't permitted")
+  }
+
+  seen.size
+}
+
+fn entering(page: Page) -> List<Driver> {
+  page.spots_of("I").map(spot => Driver { spot, facing: steps[0] })
+}
+
+fn is_reached(page: Page, space: Spot) -> Bool {
+  page.open_side(space) is some(side)
+    and page.explore(entering(page)).any((driver, _) => driver.spot == after(space, side))
+}
+
+fn check_spaces(page: Page, report: Str) {
+  signs = printed_signs(report)
+  listed = remarks(report, "All spaces")
+  expect listed.map(entry => entry.0) == page.spots_of("PNESW")
+
+  var unusable = List<Spot>()
+  for (space, remark) in listed {
+    expect side_named_in(remark) == page.open_side(space)
+    is_left = page.leave(space) is some(driver) and page.moves_to_exit(driver) is not none
+    expect remark.ends_with("; usable") == (is_reached(page, space) and is_left)
+    expect remark.ends_with("but not left") == (is_reached(page, space) and not is_left)
+    expect remark.ends_with("but not reached") == (is_left and not is_reached(page, space))
+    if not remark.ends_with("; usable") { unusable.push(space) }
+    if is_left and page.leave(space) is some(driver) {
+      expect follow_signs(page, signs, driver) == page.moves_to_exit(driver)
+    }
+  }
+
+  expect remarks(report, "Spaces that can't be used").map(entry => entry.0) == unusable
+}
+
+fn check_signs(page: Page, report: Str) {
+  var arrivals = page.spots_of("PNESW").filter_map(space => page.leave(space))
+  for spot in page.spots_of("^>v<+I") {
+    arrivals.append(steps.filter_map(step => page.go(Driver { spot, facing: step }, step)))
+  }
+
+  signs = printed_signs(report)
+  expect Set.of(signs.keys()) == Set.of(arrivals.filter(driver => page.at(driver.spot) == '+'))
+  for driver, _ in signs {
+    expect follow_signs(page, signs, driver) == page.moves_to_exit(driver)
+  }
+}
+
+fn check_traps(page: Page, report: Str) {
+  parked = page.spots_of("PNESW").filter(space => is_reached(page, space))
+  var expected = Set<(Spot, Text)>()
+  for driver, _ in page.explore(entering(page) + parked.filter_map(space => page.leave(space))) {
+    if page.moves_to_exit(driver) is not none {
+      for (name, step) in compass {
+        if page.go(driver, step) is some(next) and page.moves_to_exit(next) is none {
+          expected.add((driver.spot, "no way out after going {name} from here"))
+        }
+      }
+    } else if page.at(driver.spot) == 'I' {
+      expected.add((driver.spot, "this entrance leads to no exit"))
+    } else if steps.all(step => page.go(driver, step) is none) {
+      expected.add((driver.spot, "dead end"))
+    }
+  }
+
+  listed: List<(Spot, Text)> = remarks(report, "Traps").map(((spot, remark)) => {
+    (spot, if remark.starts_with("dead end") { "dead end" } else { remark })
+  })
+
+  expect Set.of(listed) == expected
+}
+
+test "the printed spaces, signs and traps agree with a model driver" (seed: u64) {
+  page = random_page(seed)
+  report = report_on(page)
+  check_spaces(page, report)
+  check_signs(page, report)
+  check_traps(page, report)
+}
+
+test "the random garages have enough going on in them" {
+  var usable = 0, ramp_trips = 0, turns = 0, wrong_turns = 0
+  for seed in 0..200 {
+    page = random_page(u64(seed))
+    report = report_on(page)
+    usable += report.count("; usable")
+    turns += report.count(": turn ")
+    wrong_turns += report.count("no way out after")
+    ramp_trips += Garage(drawing.parse(page.lines.join("\n"))).landings.size
+  }
+
+  expect usable > 500 and ramp_trips > 30 and turns > 500 and wrong_turns > 100
+}
+
+test "damaged input is refused or reported on, and never crashes" (
+  seed: u64,
+  position: u16,
+  byte: u8?,
+) {
+  var input = copy random_page(seed).lines.join("\n").bytes
+  index = Int(position) % input.size
+  if byte is some(replacement) { input[index] = replacement } else { input.truncate(index) }
+  plan = drawing.parse(input) catch mistake {
+    expect not mistake.message().is_empty()
+    return
+  }
+
+  expect write(plan, survey.of(Garage(plan))).contains(" usable.\n")
+}
