@@ -1,0 +1,30 @@
+#!/bin/sh
+# Runs the built program on garages far larger than any real one.
+set -eu
+
+# One lane that winds through 200 levels, with 1,000 spaces and 100 junctions on each. The ramps
+# need more names than a-z and 0-9 give, so they use Greek, Cyrillic and other letters.
+python3 - > tower.txt <<'PYTHON'
+import sys
+import unicodedata
+
+names = [chr(code) for code in range(0x100, 0x500) if unicodedata.category(chr(code)) == "Ll"]
+ends = ["I"] + names[:199] + ["O"]
+for level in range(200):
+    row = " " + "P" * 500
+    lane = ends[level] + ">>+>>" * 100 + ends[level + 1]
+    sys.stdout.buffer.write(f"Level {level}\n{row}\n{lane}\n{row}\n".encode())
+PYTHON
+"$PROGRAM" tower.txt > out
+test "$(head -n 1 out)" = '200 levels, 200,000 spaces, 200,000 usable.'
+test "$(grep -c 'from the west: straight on' out)" = 20000
+
+# Nothing but junctions, which has the most moves and signs for its size.
+python3 - > plaza.txt <<'PYTHON'
+print("Level 1")
+for row in range(300):
+    print(("I" if row == 0 else " ") + "+" * 300 + ("O" if row == 299 else ""))
+PYTHON
+"$PROGRAM" plaza.txt > out
+test "$(grep -c '^    from the' out)" = $((4 * 300 * 299 + 1))
+test "$(grep -c 'no way out' out)" = 0
