@@ -18,3 +18,13 @@ SPEC.md is a short brief, so these were decided without the owner.
 5. Every ramp that doesn't match is reported, and I'm never sent onto one.
 6. Wherever I could drive into a part of the garage that has no way out, the report says so.
 7. Closing a lane with a barrier never turns a space round to face another lane.
+
+## Other rules
+
+- Of equally short ways out, a sign prefers straight on, then left, then right. Each square is one move, and so is a whole ramp.
+- A junction gets its signs even if nobody can reach it, since cars may already be parked behind a barrier. Traps are listed only where a driver who came in by an entrance could meet them.
+- A sign that says "no way out" doesn't make the exit code 1 by itself.
+- An unmatched ramp is treated as closed. A ramp needs its own arrow at each end, so a `+` that touches one doesn't lead onto it.
+- A space that a lane points straight into can be reached but not left, since leaving would go against the arrow.
+- "Gaps in the drawing" lists a missing entrance or exit, and any lane that nothing leads into, unless it begins after a barrier or a ramp.
+- The file is UTF-8, with LF or CR LF. A tab or an unknown symbol in a row, a row before the first heading, or two levels with the same name (in any case) stops the run, and only the first such mistake is reported.

@@ -1,3 +1,116 @@
 # Parking Garage Arrow Checker
 
-Reads a text drawing of a one-way parking garage. SPEC.md says what it's to do.
+Reads a text drawing of a one-way parking garage. It lists the places where drivers would be trapped, the spaces that they can't reach or leave and the ramps that don't match, and says what the exit sign should read for every way into every junction.
+
+Build it with `stet build -o garage`, and then:
+
+    ./garage examples/hospital.txt             # with no file, it reads standard input
+    ./garage --spaces examples/hospital.txt    # also lists which side of each space is open
+
+It exits with 0 if all is well, 1 if it lists any problem, 2 if the drawing or the command line can't be read, and 3 if the report couldn't be written.
+
+## An example
+
+examples/hospital.txt:
+
+```
+// The visitor garage, with the middle aisle of level 1 closed for repairs.
+
+Level G
+ PPPPPPPPPP
+I>>>>>+>>>>>a
+ PPPPPvPPPP
+ PPPPPvPPPP
+O<<<<<<<<<<<b
+ PPPPPPPPPP
+
+Level 1
+  PPPPPPPPPP
+a>+>>>>>>>>v
+  vPPPPPPPPv
+  vPPPPPPPPv
+  +>>>>X>>>v
+  vPPPPPPPPv
+  vPPPPPPPPv
+b<<<<<<<<<<+>c
+```
+
+Its report:
+
+```
+2 levels, 80 spaces, 64 usable.
+
+Unmatched ramps
+  Level 1, line 19, column 14: ramp c has no other end
+
+Traps
+  Level 1, line 16, column 3: no way out after going east from here
+  Level 1, line 16, column 7: dead end at a barrier
+  Level 1, line 19, column 12: no way out after going east from here
+  Level 1, line 19, column 13: dead end at ramp c, which is closed or unmatched
+
+Spaces that can't be used
+  Level 1, line 15, columns 4-7: can be reached, but not left
+  Level 1, line 15, column 8: blocked by a barrier
+  Level 1, line 15, columns 9-11: can be left, but not reached
+  Level 1, line 17, columns 4-7: can be reached, but not left
+  Level 1, line 17, column 8: blocked by a barrier
+  Level 1, line 17, columns 9-11: can be left, but not reached
+
+Exit signs
+  Level G, line 5, column 7
+    from the west: turn right
+    from the space to the north: straight on
+  Level 1, line 13, column 3
+    from the west: turn right
+    from the space to the north: straight on
+  Level 1, line 16, column 3
+    from the north: straight on
+  Level 1, line 19, column 12
+    from the north: turn right
+```
+
+Lines and columns are those of the file, as an editor shows them. North is the top of the page. Left and right are the driver's own, and a driver leaves a space nose first.
+
+To mend this garage, move the barrier to the first square of the aisle, at line 16, column 4, so that nobody can turn in. Then draw the other end of ramp c, or rub out the ramp and the arrow before it.
+
+## Drawing a garage
+
+Begin each level with a line such as `Level 1` or `Level Roof`. Text after `//` is a comment. A line with only a comment counts as an empty row, so a lane doesn't run across it.
+
+| Symbol | Meaning |
+|-|-|
+| `>` `<` `^` `v` | one-way lane |
+| `+` | junction |
+| `I` `O` | entrance (in) and exit (out) |
+| `P` | parking space |
+| `N` `E` `S` `W` | parking space that's open on its north, east, south or west side |
+| `X` | barrier across a lane |
+| any other small letter, or a digit | one end of a ramp |
+| `#`, `.` or a blank | wall, pillar, closed space, or nothing |
+
+- **Lanes.** An arrow leads to the square that it points at, unless that's an arrow pointing straight back. Lanes can bend and merge, but they fork only at a `+`.
+- **Junctions.** A `+` leads to the arrows that point straight away from it, and to any exit or junction that it touches, but never back the way the driver came. Junctions that touch can be crossed in both directions, so keep an arrow between those on a one-way lane.
+- **Entrances** lead to the arrows that point straight away from them, and to junctions.
+- **Ramps** are one-way. Draw the same letter or digit on two levels, with an arrow pointing into one end and an arrow pointing away from the other, as in `>a` and `a>`. To close one, put a barrier on either arrow. Letters such as `é` and `λ` will do if you run out.
+- **Spaces.** A `P` opens onto the lane that it touches. If it touches several, as at the end of a row, it opens the same way as a space next to it whose side is plain. If that doesn't settle it, the space is listed as unclear, and you can draw `N`, `E`, `S` or `W` in its place.
+
+## What's proved, and what's tested
+
+These are proved, for every drawing once it has been read:
+
+- Following the arrows and the exit signs from any usable space reaches an exit, so it never loops.
+- No move goes against an arrow, turns round at a junction, or passes through a barrier, a wall or a space.
+- Every space is judged, and it's usable exactly when permitted moves lead to its lane from an entrance, and from it to an exit.
+- Every move into a junction has a sign. It says "no way out" exactly when there's none, and otherwise the signs get the driver out in the fewest moves.
+- Every wrong turn and dead end that a driver could meet on the way from an entrance is listed, as is every entrance with no way out. If no trap is listed, anyone who drives in can always drive out.
+- A ramp that doesn't have exactly two ends is listed. Nobody is sent onto a listed ramp, and a ramp only ever leads to its own other end.
+- Drawing barriers over lanes never changes which side of a space is open.
+
+These are only tested, by examples and by driving an independent model round random garages as the printed report directs:
+
+- reading the drawing, and wording the report, including that "left" is the driver's left
+- that no move which the rules above permit is overlooked
+- which lane a space opens onto when it touches several
+
+The exit codes, the "Gaps in the drawing" section, and the reporting of ramps whose ends are on one level or whose arrows disagree are tested by examples alone.

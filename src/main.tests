@@ -121,6 +121,16 @@ test "--spaces says which side of each space is open" with scenarios {
   })
 }
 
+const hospital: [u8] = embed "../examples/hospital.txt"
+const hospital_report: [u8] = embed "../examples/hospital.report"
+
+test "the example in README.md" with scenarios {
+  with_tool(() => {
+    expect run_command("", input: hospital.utf8_lossy())
+      == CommandResult { exit_code: 1, stdout: hospital_report.utf8_lossy() }
+  })
+}
+
 test "input that can't be read gives no report, and exits with 2" with scenarios {
   with_tool(() => {
     expect run_command("x")

@@ -22,6 +22,10 @@ printf 'Level 1\n PP\nI>>O\n' > sound.txt
 expect_exit 0 sound.txt
 expect_text out '1 level, 2 spaces'
 
+printf 'Level 1\n PP\nI>>XO\n' > barred.txt
+expect_exit 1 - < barred.txt
+expect_text out 'columns 2-3: can be reached, but not left'
+
 expect_exit 2 missing.txt
 expect_text err 'no such file or folder'
 
