@@ -97,7 +97,7 @@ Begin each level with a line such as `Level 1` or `Level Roof`. Text after `//` 
 
 ## What's proved, and what's tested
 
-These are proved, for every drawing once it has been read:
+These are proved, for every drawing once it has been read. They take for granted that the command finishes, which is only tested.
 
 - Following the arrows and the exit signs from any usable space reaches an exit, so it never loops.
 - No move goes against an arrow, turns round at a junction, or passes through a barrier, a wall or a space.

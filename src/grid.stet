@@ -29,6 +29,10 @@ pub data Place { line: Size, column: Size }
 
 // Returns none off the edge of the page.
 pub fn Place.beside(self, side: Direction) -> Place? {
+  claim if result is some(next) {
+    (next.line - @line).abs() + (next.column - @column).abs() == 1
+  }
+
   match side {
     :north => Place { ..self, line: try Size.of(@line - 1) }
     :east => Place { ..self, column: try Size.of(@column + 1) }

@@ -93,6 +93,7 @@ fn sign_for(garage: Garage, ways_out: Visits, car: Car) -> Sign {
   proved require garage.plan.at(car.place) is :junction
 
   claim is_right(garage, ways_out, car, result)
+  claim never panics
 
   here = ways_out.get(car) else return :no_way_out
   prove can_exit_within(garage, car, here.steps)

@@ -4,8 +4,8 @@ import ./grid { Car, Place }
 import ./parking { Space, can_leave, can_reach }
 import ./ramps { Unmatched }
 import ./roads { Garage }
-import ./routes { can_arrive, can_exit, entering_cars }
-import ./signs { Signs, leads_out_within }
+import ./routes { can_arrive, can_exit, can_move, entering_cars }
+import ./signs { Signs, leads_out_within, shows_best_way }
 import ./traps { Trap, is_trap_for }
 
 pub data Survey {
@@ -35,6 +35,22 @@ pub fn of(garage: Garage) -> Survey {
         and any moves: Int { leads_out_within(garage, result.signs, car, moves) }
     }
   }
+
+  // Every move into a junction has a sign, which shows the best way out if there's any.
+  claim every from: Car {
+    every car: Car {
+      if can_move(garage, from, car) and garage.plan.at(car.place) is :junction {
+        result.signs.has(car)
+      }
+    }
+  }
+
+  claim every car, sign in result.signs {
+    ((sign is :no_way_out) == not can_exit(garage, car))
+      and shows_best_way(garage, result.signs, car)
+  }
+
+  claim result.unmatched_ramps == garage.unmatched_ramps
 
   // No trap is left out, and if there are none, anyone who drives in can always get out again.
   claim every car: Car {
