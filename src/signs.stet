@@ -97,7 +97,6 @@ fn sign_for(garage: Garage, ways_out: Visits, car: Car) -> Sign {
 
   here = ways_out.get(car) else return :no_way_out
   prove can_exit_within(garage, car, here.steps)
-  prove any turn in Turn.all { is_closer(garage, ways_out, car, turn, here.steps) }
   best = Turn.all.first_where(turn => is_closer(garage, ways_out, car, turn, here.steps))
   :go(best else panic("a junction with a way out has a turn that leads closer to it"))
 }

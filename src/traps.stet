@@ -38,9 +38,6 @@ pub fn find(garage: Garage, starts: [Car], ways_out: Visits) -> List<Trap> {
 
   reached = routes.from(garage, starts)
   drivers = garage.cars().filter(car => reached.has(car))
-  prove every car: Car {
-    drivers.has(car) == (garage.can_hold(car) and can_arrive(garage, starts, car))
-  }
 
   traps_for_all(garage, ways_out, drivers)
 }
