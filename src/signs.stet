@@ -1,4 +1,6 @@
 // What the exit sign should say, for each way into each junction.
+part proofs/signs
+
 import ./grid { Car, Turn, opposite, turned }
 import ./roads { Garage }
 import ./routes { can_exit, can_exit_within, can_move, measures_exits }
@@ -112,25 +114,5 @@ spec fn is_right(garage: Garage, ways_out: Visits, car: Car, sign: Sign) -> Bool
     :go(turn) =>
       ways_out.get(car) is some(here) and is_closer(garage, ways_out, car, turn, here.steps)
     :no_way_out => not ways_out.has(car)
-  }
-}
-
-proof fn signs_lead_out(garage: Garage, ways_out: Visits, signs: Signs, car: Car, moves: Int) {
-  require measures_exits(garage, ways_out)
-  require moves <= Int.max_value()
-  require every other: Car { signs.has(other) == is_approach(garage, other) }
-  require every other, sign in signs { is_right(garage, ways_out, other, sign) }
-  decreases max(moves + 1, 0)
-
-  claim if (garage.plan.at(car.place) is :arrow(_) | :exit or signs.has(car))
-      and can_exit_within(garage, car, moves) {
-    leads_out_within(garage, signs, car, moves)
-  }
-
-  if moves >= 0 and obey(garage, signs, car) is some(next) {
-    prove can_move(garage, car, next)
-    prove is_within(ways_out, car, moves) == can_exit_within(garage, car, moves)
-    prove is_within(ways_out, next, moves - 1) == can_exit_within(garage, next, moves - 1)
-    signs_lead_out(garage, ways_out, signs, next, moves - 1)
   }
 }

@@ -1,0 +1,98 @@
+// Lemmas that go by induction on the number of moves.
+part of routes
+
+proof fn search_finds_exits(
+  garage: Garage,
+  links: Links,
+  exits: [Car],
+  visits: Visits,
+  car: Car,
+  moves: Int,
+) {
+  require every from: Car {
+    every to: Car { is_linked(links, to, from) == can_move(garage, from, to) }
+  }
+
+  require every other: Car { exits.has(other) == (garage.plan.at(other.place) is :exit) }
+  require search.is_complete(links, exits, visits)
+  decreases max(moves + 1, 0)
+
+  claim is_within(visits, car, moves) == can_exit_within(garage, car, moves)
+
+  if moves >= 0 {
+    prove every next: Car {
+      is_within(visits, next, moves - 1) == can_exit_within(garage, next, moves - 1)
+    } by {
+      search_finds_exits(garage, links, exits, visits, next, moves - 1)
+    }
+  }
+}
+
+proof fn search_finds_arrivals(
+  garage: Garage,
+  links: Links,
+  starts: [Car],
+  visits: Visits,
+  car: Car,
+  moves: Int,
+) {
+  require every from: Car {
+    every to: Car { is_linked(links, from, to) == can_move(garage, from, to) }
+  }
+
+  require search.is_complete(links, starts, visits)
+  decreases max(moves + 1, 0)
+
+  claim is_within(visits, car, moves) == can_arrive_within(garage, starts, car, moves)
+
+  if moves >= 0 {
+    prove every from: Car {
+      is_within(visits, from, moves - 1) == can_arrive_within(garage, starts, from, moves - 1)
+    } by {
+      search_finds_arrivals(garage, links, starts, visits, from, moves - 1)
+    }
+  }
+}
+
+pub proof fn more_starts_reach_more(garage: Garage, some_starts: [Car], starts: [Car]) {
+  require every start in some_starts { starts.has(start) }
+
+  claim every car: Car {
+    if can_arrive(garage, some_starts, car) { can_arrive(garage, starts, car) }
+  }
+
+  prove every car: Car {
+    every moves: Int {
+      if can_arrive_within(garage, some_starts, car, moves) {
+        can_arrive_within(garage, starts, car, moves)
+      }
+    }
+  } by {
+    more_starts_reach_as_soon(garage, some_starts, starts, car, moves)
+  }
+}
+
+proof fn more_starts_reach_as_soon(
+  garage: Garage,
+  some_starts: [Car],
+  starts: [Car],
+  car: Car,
+  moves: Int,
+) {
+  require every start in some_starts { starts.has(start) }
+  decreases max(moves + 1, 0)
+
+  claim if can_arrive_within(garage, some_starts, car, moves) {
+    can_arrive_within(garage, starts, car, moves)
+  }
+
+  if moves >= 0 {
+    prove every from: Car {
+      if can_arrive_within(garage, some_starts, from, moves - 1) {
+        can_arrive_within(garage, starts, from, moves - 1)
+      }
+    } by {
+      more_starts_reach_as_soon(garage, some_starts, starts, from, moves - 1)
+    }
+  }
+}
