@@ -38,9 +38,34 @@ fn Garage.may_set_off(self, car: Car, toward: Direction) -> Bool {
   }
 }
 
+// The moves that README.md gives under "Drawing a garage", by the square that the car is on.
+pub spec fn is_permitted(garage: Garage, car: Car, toward: Direction, next: Car) -> Bool {
+  opaque
+  ahead = car.place.beside(toward) else return false
+  there = garage.plan.at(ahead)
+  is_straight_on = next == Car { place: ahead, heading: toward }
+  match garage.plan.at(car.place) {
+    :arrow(pointing) => car.heading == pointing and toward == pointing and match there {
+      :arrow(onward) => onward != opposite(pointing)
+        and next == Car { place: ahead, heading: onward }
+      :junction | :exit => is_straight_on
+      :ramp(_) => garage.landings.get(ahead) == next
+      :entrance | :barrier | :space(_) | :wall => false
+    }
+    :junction => toward != opposite(car.heading)
+      and (there == :arrow(toward) or there is :junction | :exit)
+      and is_straight_on
+    :entrance => (there == :arrow(toward) or there is :junction) and is_straight_on
+    :exit | :barrier | :ramp(_) | :space(_) | :wall => false
+  }
+}
+
 // Returns where a car is after one move, or none if the move isn't permitted. A move is one square,
 // or the whole of a ramp. Pulling into a space isn't a move, so no route goes through one.
 pub fn Garage.drive(self, car: Car, toward: Direction) -> Car? {
+  // Every permitted move is made, and no other.
+  claim every next: Car { (result == next) == is_permitted(self, car, toward, next) }
+
   // Nobody drives off an arrow the wrong way, or head first into one.
   claim if result is not none and @plan.at(car.place) is :arrow(pointing) { toward == pointing }
   claim if result is not none { @plan.beside(car.place, toward) != :arrow(opposite(toward)) }
@@ -51,6 +76,13 @@ pub fn Garage.drive(self, car: Car, toward: Direction) -> Car? {
   // Nobody turns round at a junction.
   claim if result is not none and @plan.at(car.place) is :junction {
     toward != opposite(car.heading)
+  }
+
+  // A junction or an entrance isn't joined to a lane that only runs past it.
+  claim if result is not none
+      and @plan.at(car.place) is :junction | :entrance
+      and @plan.beside(car.place, toward) is :arrow(pointing) {
+    pointing == toward
   }
 
   // Nobody ends up in a barrier, a wall or a space, or jumps over one.
@@ -88,6 +120,9 @@ pub fn Garage.pull_out(self, space: Place, open_side: Direction) -> Car? {
     :junction => true
     else => false
   }
+
+  // The driver reads a junction's sign facing away from the space.
+  claim if result is some(car) and @plan.at(car.place) is :junction { car.heading == open_side }
 
   lane = try space.beside(open_side)
   match @plan.at(lane) {
