@@ -15,7 +15,23 @@ pub type Square =
 pub data Level { name: Text, heading_line: Int }
 
 // `squares` is in reading order, and leaves out the walls.
-pub data Drawing { levels: List<Level>, squares: Map<Place, Square> }
+pub type Drawing { pub readonly levels: List<Level>, pub readonly squares: Map<Place, Square> }
+  // The headings are in order, and every square is below the first and on no heading's line.
+  claim every i in 0..@levels.size {
+    every j in i + 1..@levels.size { @levels[i].heading_line < @levels[j].heading_line }
+  }
+  claim every place, _ in @squares {
+    @levels.size > 0
+      and @levels[0].heading_line < place.line
+      and every level in @levels { level.heading_line != place.line }
+  }
+
+// No heading lies between the two.
+pub spec fn on_same_level(plan: Drawing, first: Place, second: Place) -> Bool {
+  every level in plan.levels {
+    (level.heading_line < first.line) == (level.heading_line < second.line)
+  }
+}
 
 pub fn Drawing.at(self, place: Place) -> Square { @squares.get(place) else :wall }
 
@@ -24,6 +40,14 @@ pub fn Drawing.beside(self, place: Place, side: Direction) -> Square {
 }
 
 pub fn Drawing.level_of(self, place: Place) -> read Level {
+  // This is the nearest heading above the place.
+  claim @levels.has(result) and result.heading_line < place.line
+  claim every level in @levels {
+    if level.heading_line < place.line {
+      level == result or level.heading_line < result.heading_line
+    }
+  }
+
   @levels[@levels.partition_point(level => level.heading_line < place.line) - 1]
 }
 
@@ -96,6 +120,11 @@ fn level_name(text: Str, line: Int) -> Str? {
 }
 
 fn Drawing.add_row(edit self, text: Str, line: Size) {
+  proved require @levels.size > 0 and every level in @levels { level.heading_line < line }
+
+  claim @levels == old @levels
+  claim every place, _ in @squares { (old @squares).has(place) or place.line == line }
+
   for index, symbol in text.char_list() {
     place = Place { line, column: index + 1 }
     if symbol == '\t' { fail Mistake.tab(place) }
@@ -108,6 +137,9 @@ pub fn parse(input: [u8]) -> Drawing {
   var drawing = Drawing { levels: [], squares: Map() }, names = Set<Text>()
   without_byte_order_mark = input.strip_prefix("\u{feff}") else input
   for index, bytes in without_byte_order_mark.split('\n').list() {
+    invariant every level in drawing.levels { level.heading_line <= index }
+    invariant every place, _ in drawing.squares { place.line <= index }
+
     line = index + 1
     whole_line = bytes.utf8() else fail Mistake.not_utf8(line)
     text = whole_line.cut_text("//").0.trim_end()

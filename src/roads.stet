@@ -1,5 +1,5 @@
 // The movements that the drawing permits.
-import ./drawing { Drawing }
+import ./drawing { Drawing, on_same_level }
 import ./grid { Car, Direction, Place, opposite }
 import ./ramps { Unmatched, is_sound_landing, lists_odd_ramps }
 
@@ -90,6 +90,11 @@ pub fn Garage.drive(self, car: Car, toward: Direction) -> Car? {
   claim if result is some(next) {
     car.place.beside(toward) is some(ahead)
       and (next.place == ahead or (@plan.at(ahead) is :ramp(_) and @landings.get(ahead) == next))
+  }
+
+  // Only a ramp leads to another level.
+  claim if result is some(next) and @plan.beside(car.place, toward) is not :ramp(_) {
+    on_same_level(@plan, car.place, next.place)
   }
 
   claim if result is some(next) { @can_hold(car) and @can_hold(next) }
