@@ -1,6 +1,8 @@
 // Pairs up the ends of ramps. A ramp is one-way: an arrow points into one end, and an arrow on
 // another level points away from the other.
-import ./drawing { Drawing }
+part ramp_rules, proofs/ramps
+
+import ./drawing { Drawing, on_same_level }
 import ./grid { Car, Direction, Place, opposite }
 
 pub table Fault | message: Str {
@@ -20,49 +22,19 @@ pub data Ramps { landings: Map<Place, Car>, unmatched: List<Unmatched> }
 type End = leads_in | leads_out(landing: Car) | barred | unclear
 type Verdict = open(start: Place, landing: Car) | closed | unmatched(Fault)
 
-pub spec fn comes_out_of(plan: Drawing, end: Place, car: Car) -> Bool {
-  end.beside(car.heading) == car.place and plan.at(car.place) == :arrow(car.heading)
-}
-
-// These are the ramp's two ends, and it has no others.
-pub spec fn is_pair(plan: Drawing, name: Char, first: Place, second: Place) -> Bool {
-  opaque
-  first != second and every place: Place {
-    (plan.at(place) == :ramp(name)) == (place == first or place == second)
-  }
-}
-
-pub spec fn is_listed(unmatched: [Unmatched], name: Char) -> Bool {
-  any ramp in unmatched { ramp.name == name }
-}
-
-// A car that drives in at `start` comes out of the other end of the same ramp, which isn't listed.
-pub spec fn is_sound_landing(
-  plan: Drawing,
-  unmatched: [Unmatched],
-  start: Place,
-  landing: Car,
-) -> Bool {
-  plan.at(start) is :ramp(name) and not is_listed(unmatched, name) and any end: Place {
-    is_pair(plan, name, start, end) and comes_out_of(plan, end, landing)
-  }
-}
-
-// A ramp is listed unless it has exactly two ends.
-pub spec fn lists_odd_ramps(plan: Drawing, unmatched: [Unmatched]) -> Bool {
-  every place: Place {
-    if plan.at(place) is :ramp(name) {
-      is_listed(unmatched, name) or any other: Place { is_pair(plan, name, place, other) }
-    }
-  }
-}
-
 fn way_out(plan: Drawing, end: Place, side: Direction) -> Car? {
   place = try end.beside(side)
   if plan.at(place) == :arrow(side) { Car { place, heading: side } } else { none }
 }
 
 fn kind_of_end(plan: Drawing, end: Place) -> End {
+  claim (result is :leads_in) == is_way_in(plan, end)
+  claim (result is :leads_out(_)) == is_way_out(plan, end)
+  claim (result is :barred) == is_barred(plan, end)
+  claim if result is :leads_out(landing) {
+    every car: Car { comes_out_of(plan, end, car) == (car == landing) }
+  }
+
   has_way_in = Direction.all.any(side => plan.beside(end, side) == :arrow(opposite(side)))
   has_barrier = Direction.all.any(side => plan.beside(end, side) == :barrier)
   ways_out = Direction.all.filter_map(side => way_out(plan, end, side))
@@ -74,11 +46,30 @@ fn kind_of_end(plan: Drawing, end: Place) -> End {
   }
 }
 
+spec fn are_agreed(plan: Drawing, ends: [Place]) -> Bool {
+  ends is [first, second] and (ends_agree(plan, first, second) or ends_agree(plan, second, first))
+}
+
+spec fn are_open(plan: Drawing, ends: [Place], start: Place, landing: Car) -> Bool {
+  ends is [first, second]
+    and ((start == first and leads_to(plan, first, second, landing))
+      or (start == second and leads_to(plan, second, first, landing)))
+}
+
 fn judge(plan: Drawing, ends: [Place]) -> Verdict {
   claim if result is not :unmatched(_) { ends.size == 2 and ends[0] != ends[1] }
   claim if result is :open(start, landing) {
     ends.has(start) and any end in ends { end != start and comes_out_of(plan, end, landing) }
   }
+
+  claim (result is :unmatched(_)) == not are_agreed(plan, ends)
+  claim every start: Place {
+    every landing: Car {
+      (result == :open(start, landing)) == are_open(plan, ends, start, landing)
+    }
+  }
+
+  claim if result is :unmatched(fault) and ends.size > 0 { is_true_fault(plan, ends, fault) }
 
   if ends.size > 2 { return :unmatched(:too_many_ends) }
   [first, second] = ends else return :unmatched(:one_end)
@@ -101,8 +92,11 @@ fn ends_by_name(plan: Drawing) -> Map<Char, List<Place>> {
     }
   }
 
+  claim every _, ends in result { ends.size > 0 and ends.all_distinct(end => end) }
+
   var ends = Map<Char, List<Place>>()
   for place, square in plan.squares {
+    invariant every _, found in ends { found.size > 0 and found.all_distinct(end => end) }
     invariant every name: Char {
       every end: Place {
         (ends.get(name) is some(found) and found.has(end))
@@ -122,6 +116,16 @@ pub fn pair_up(plan: Drawing) -> Ramps {
   }
 
   claim lists_odd_ramps(plan, result.unmatched)
+  claim every name: Char {
+    is_listed(result.unmatched, name) == is_unmatched(plan, name)
+  }
+
+  claim every ramp in result.unmatched { is_described(plan, ramp) }
+  claim every start: Place {
+    every landing: Car {
+      (result.landings.get(start) == landing) == is_open(plan, start, landing)
+    }
+  }
 
   var ramps = Ramps { landings: Map(), unmatched: [] }
   named_ends = ends_by_name(plan)
@@ -139,10 +143,26 @@ pub fn pair_up(plan: Drawing) -> Ramps {
       }
     }
 
+    invariant every ramp in ramps.unmatched { is_described(plan, ramp) }
+    invariant every done: Char {
+      is_listed(ramps.unmatched, done) == (not _rest.has(done) and is_unmatched(plan, done))
+    }
+
+    invariant every start: Place {
+      every landing: Car {
+        (ramps.landings.get(start) == landing)
+          == (plan.at(start) is :ramp(done)
+            and not _rest.has(done)
+            and is_open(plan, start, landing))
+      }
+    }
+
     prove every place: Place { ends.has(place) == (plan.at(place) == :ramp(name)) }
     prove if ends.size == 2 and ends[0] != ends[1] {
       is_pair(plan, name, ends[0], ends[1]) and is_pair(plan, name, ends[1], ends[0])
     }
+
+    proof verdict_fits_drawing(plan, name, ends)
 
     match judge(plan, ends) {
       :open(start, landing) => ramps.landings[start] = landing

@@ -1,7 +1,9 @@
 // The movements that the drawing permits.
 import ./drawing { Drawing, on_same_level }
 import ./grid { Car, Direction, Place, opposite }
-import ./ramps { Unmatched, is_sound_landing, lists_odd_ramps }
+import ./ramps {
+  Unmatched, is_described, is_listed, is_open, is_sound_landing, is_unmatched, lists_odd_ramps,
+}
 
 pub type Garage {
   pub readonly plan: Drawing,
@@ -12,6 +14,15 @@ pub type Garage {
     is_sound_landing(@plan, @unmatched_ramps, start, landing)
   }
   claim lists_odd_ramps(@plan, @unmatched_ramps)
+  claim every name: Char {
+    is_listed(@unmatched_ramps, name) == is_unmatched(@plan, name)
+  }
+  claim every ramp in @unmatched_ramps { is_described(@plan, ramp) }
+  claim every start: Place {
+    every landing: Car {
+      (@landings.get(start) == landing) == is_open(@plan, start, landing)
+    }
+  }
 
 pub fn Garage.new(take plan: Drawing) -> Garage {
   claim identical(result.plan, old plan)
@@ -49,7 +60,7 @@ pub spec fn is_permitted(garage: Garage, car: Car, toward: Direction, next: Car)
       :arrow(onward) => onward != opposite(pointing)
         and next == Car { place: ahead, heading: onward }
       :junction | :exit => is_straight_on
-      :ramp(_) => garage.landings.get(ahead) == next
+      :ramp(_) => is_open(garage.plan, ahead, next)
       :entrance | :barrier | :space(_) | :wall => false
     }
     :junction => toward != opposite(car.heading)
@@ -95,6 +106,11 @@ pub fn Garage.drive(self, car: Car, toward: Direction) -> Car? {
   // Only a ramp leads to another level.
   claim if result is some(next) and @plan.beside(car.place, toward) is not :ramp(_) {
     on_same_level(@plan, car.place, next.place)
+  }
+
+  // Nobody is sent onto a ramp that doesn't match.
+  claim if result is not none and @plan.beside(car.place, toward) is :ramp(name) {
+    not is_unmatched(@plan, name)
   }
 
   claim if result is some(next) { @can_hold(car) and @can_hold(next) }

@@ -1,0 +1,122 @@
+// What it means for a ramp to match, in terms of the drawing alone. Only claims use these.
+part of ramps
+
+pub spec fn comes_out_of(plan: Drawing, end: Place, car: Car) -> Bool {
+  end.beside(car.heading) == car.place and plan.at(car.place) == :arrow(car.heading)
+}
+
+// These are the ramp's two ends, and it has no others.
+pub spec fn is_pair(plan: Drawing, name: Char, first: Place, second: Place) -> Bool {
+  opaque
+  first != second and every place: Place {
+    (plan.at(place) == :ramp(name)) == (place == first or place == second)
+  }
+}
+
+spec fn has_arrow_in(plan: Drawing, end: Place) -> Bool {
+  any side: Direction { plan.beside(end, side) == :arrow(opposite(side)) }
+}
+
+spec fn count_arrows_out(plan: Drawing, end: Place) -> Int {
+  Direction.all.count(side => plan.beside(end, side) == :arrow(side))
+}
+
+spec fn is_way_in(plan: Drawing, end: Place) -> Bool {
+  opaque
+  has_arrow_in(plan, end) and count_arrows_out(plan, end) == 0
+}
+
+spec fn is_way_out(plan: Drawing, end: Place) -> Bool {
+  opaque
+  not has_arrow_in(plan, end) and count_arrows_out(plan, end) == 1
+}
+
+// A barrier stands where the end's arrow could be, so the end may go either way.
+spec fn is_barred(plan: Drawing, end: Place) -> Bool {
+  opaque
+  not has_arrow_in(plan, end)
+    and count_arrows_out(plan, end) == 0
+    and any side: Direction { plan.beside(end, side) is :barrier }
+}
+
+// The ends agree that the ramp goes from `start` to `end`, though it may be closed.
+spec fn ends_agree(plan: Drawing, start: Place, end: Place) -> Bool {
+  not on_same_level(plan, start, end)
+    and (is_way_in(plan, start) or is_barred(plan, start))
+    and (is_way_out(plan, end) or is_barred(plan, end))
+}
+
+// The ramp is drawn, but not as two ends that agree.
+pub spec fn is_unmatched(plan: Drawing, name: Char) -> Bool {
+  opaque
+  (any place: Place { plan.at(place) == :ramp(name) }) and not any start: Place {
+    any end: Place {
+      is_pair(plan, name, start, end) and ends_agree(plan, start, end)
+    }
+  }
+}
+
+spec fn leads_to(plan: Drawing, start: Place, end: Place, landing: Car) -> Bool {
+  not on_same_level(plan, start, end)
+    and is_way_in(plan, start)
+    and is_way_out(plan, end)
+    and comes_out_of(plan, end, landing)
+}
+
+// The ramp matches and isn't closed, and takes a car from `start` to `landing`.
+pub spec fn is_open(plan: Drawing, start: Place, landing: Car) -> Bool {
+  opaque
+  plan.at(start) is :ramp(name) and any end: Place {
+    is_pair(plan, name, start, end) and leads_to(plan, start, end, landing)
+  }
+}
+
+spec fn is_true_fault(plan: Drawing, ends: [Place], fault: Fault) -> Bool {
+  opaque
+  match fault {
+    :one_end => ends.size == 1
+    :too_many_ends => ends.size > 2
+    :same_level => ends.size == 2 and on_same_level(plan, ends[0], ends[1])
+    :both_lead_in => ends.size == 2 and every end in ends { is_way_in(plan, end) }
+    :both_lead_out => ends.size == 2 and every end in ends { is_way_out(plan, end) }
+    :unclear_end => any end in ends {
+      not (is_way_in(plan, end) or is_way_out(plan, end) or is_barred(plan, end))
+    }
+  }
+}
+
+// Each end of the ramp is there once, and nothing else is.
+spec fn are_ends_of(plan: Drawing, name: Char, ends: [Place]) -> Bool {
+  ends.all_distinct(end => end)
+    and every place: Place { ends.has(place) == (plan.at(place) == :ramp(name)) }
+}
+
+pub spec fn is_described(plan: Drawing, ramp: Unmatched) -> Bool {
+  opaque
+  are_ends_of(plan, ramp.name, ramp.ends) and is_true_fault(plan, ramp.ends, ramp.fault)
+}
+
+pub spec fn is_listed(unmatched: [Unmatched], name: Char) -> Bool {
+  any ramp in unmatched { ramp.name == name }
+}
+
+// A car that drives in at `start` comes out of the other end of the same ramp, which isn't listed.
+pub spec fn is_sound_landing(
+  plan: Drawing,
+  unmatched: [Unmatched],
+  start: Place,
+  landing: Car,
+) -> Bool {
+  plan.at(start) is :ramp(name) and not is_listed(unmatched, name) and any end: Place {
+    is_pair(plan, name, start, end) and comes_out_of(plan, end, landing)
+  }
+}
+
+// A ramp is listed unless it has exactly two ends.
+pub spec fn lists_odd_ramps(plan: Drawing, unmatched: [Unmatched]) -> Bool {
+  every place: Place {
+    if plan.at(place) is :ramp(name) {
+      is_listed(unmatched, name) or any other: Place { is_pair(plan, name, place, other) }
+    }
+  }
+}
