@@ -48,6 +48,30 @@ fn Page.arrows_out(self, end: Spot) -> List<Step> {
   steps.filter(step => @at(after(end, step)) == arrow_for(step))
 }
 
+// Draws a ramp's end as i if it leads in, o if it leads out, x if it's barred, or else ?.
+fn Page.end_mark(self, end: Spot) -> Str {
+  match (@arrows_in(end).size, @arrows_out(end).size) {
+    (1..=4, 0) => "i"
+    (0, 1) => "o"
+    (0, 0) if steps.any(step => @at(after(end, step)) == 'X') => "x"
+    else => "?"
+  }
+}
+
+// Returns what's wrong with the ramp that has an end here, or none if it matches.
+pub fn Page.ramp_fault(self, end: Spot) -> Str? {
+  others = @spots_of("{Char(@at(end))}").filter(spot => spot != end)
+  if others.is_empty() { return "has no other end" }
+  [other] = others else return "has more than two ends"
+  if @level(end) == @level(other) { return "has both ends on one level" }
+  match "{@end_mark(end)}{@end_mark(other)}"[..] {
+    "io" | "oi" | "ix" | "xi" | "ox" | "xo" | "xx" => none
+    "ii" => "has arrows pointing into both ends"
+    "oo" => "has arrows pointing away from both ends"
+    else => "needs an arrow into one end, and just one away from the other"
+  }
+}
+
 fn Page.take_ramp(self, start: Spot) -> Driver? {
   others = @spots_of("{Char(@at(start))}").filter(spot => spot != start)
   [end] = others else return none
@@ -73,6 +97,15 @@ pub fn Page.go(self, driver: Driver, step: Step) -> Driver? {
   if is_open { Driver { spot, facing: step } } else { none }
 }
 
+// Whether nothing leads into the arrow here, and it begins after neither a barrier nor a ramp.
+pub fn Page.is_loose(self, spot: Spot) -> Bool {
+  arrow = pointing(@at(spot)) else return false
+  @at(after(spot, back(arrow))) is not 'a' | 'b' and steps.all(step => {
+    from = Driver { spot: after(spot, back(step)), facing: step }
+    step == back(arrow) or (@at(from.spot) != 'X' and @go(from, step)?.spot != spot)
+  })
+}
+
 // Returns all the drivers that these can become, with the fewest moves that it takes.
 pub fn Page.explore(self, starts: [Driver]) -> Map<Driver, Int> {
   var moves = Map<Driver, Int>(), wave = copy starts, count = 0
@@ -95,7 +128,7 @@ pub fn Page.moves_to_exit(self, start: Driver) -> Int? {
   @explore([start]).filter((driver, _) => @at(driver.spot) == 'O').values().min()
 }
 
-fn Page.lane_sides(self, spot: Spot) -> List<Step> {
+pub fn Page.lane_sides(self, spot: Spot) -> List<Step> {
   allowed = match @at(spot) {
     'P' => steps
     'N' | 'E' | 'S' | 'W' => steps.filter(step => "NESW"[steps.find(step) else 0] == @at(spot))

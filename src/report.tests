@@ -2,6 +2,7 @@
 import random
 import ./drawing
 import ./model { Driver, Page, Spot, Step, after, arrow_for, back, compass, steps, to_left }
+import ./ramps
 import ./roads { Garage }
 import ./survey
 
@@ -134,20 +135,31 @@ fn check_spaces(page: Page, report: Str) {
   listed = remarks(report, "All spaces")
   expect listed.map(entry => entry.0) == page.spots_of("PNESW")
 
-  var unusable = List<Spot>()
+  var unusable = List<(Spot, Text)>()
   for (space, remark) in listed {
     expect side_named_in(remark) == page.open_side(space)
+    expect remark.starts_with("not open to any lane") == page.lane_sides(space).is_empty()
+    expect remark.ends_with("blocked by a barrier")
+      == (page.open_side(space) is some(side) and page.at(after(space, side)) == 'X')
+
     is_left = page.leave(space) is some(driver) and page.moves_to_exit(driver) is not none
     expect remark.ends_with("; usable") == (is_reached(page, space) and is_left)
     expect remark.ends_with("but not left") == (is_reached(page, space) and not is_left)
     expect remark.ends_with("but not reached") == (is_left and not is_reached(page, space))
-    if not remark.ends_with("; usable") { unusable.push(space) }
+    if not remark.ends_with("; usable") {
+      unusable.push((space, remark.cut_text("; ").1 else remark))
+    }
+
     if is_left and page.leave(space) is some(driver) {
       expect follow_signs(page, signs, driver) == page.moves_to_exit(driver)
     }
   }
 
-  expect remarks(report, "Spaces that can't be used").map(entry => entry.0) == unusable
+  expect remarks(report, "Spaces that can't be used") == unusable
+
+  usable = listed.size - unusable.size
+  counts = report.cut('\n').0.words().filter_map(word => word.to_int())
+  expect counts == [page.lines.count(line => line.starts_with("Level")), listed.size, usable]
 }
 
 fn check_signs(page: Page, report: Str) {
@@ -187,12 +199,75 @@ fn check_traps(page: Page, report: Str) {
   expect Set.of(listed) == expected
 }
 
-test "the printed spaces, signs and traps agree with a model driver" (seed: u64) {
-  page = random_page(seed)
-  report = report_on(page)
+fn check_ramps(page: Page, report: Str) {
+  var expected = List<(Spot, Text)>()
+  for end in page.spots_of("ab") {
+    if page.ramp_fault(end) is some(fault) {
+      expected.push((end, "ramp {Char(page.at(end))} {fault}"))
+    }
+  }
+
+  expect remarks(report, "Unmatched ramps").sorted() == expected
+}
+
+fn check_gaps(page: Page, report: Str) {
+  var expected = List<Text>()
+  if page.spots_of("I").is_empty() { expected.push("There's no entrance (I).") }
+  if page.spots_of("O").is_empty() { expected.push("There's no exit (O).") }
+  for spot in page.spots_of("^>v<").filter(spot => page.is_loose(spot)) {
+    expected.push("{label_on(page, spot)}: nothing leads into this lane. Is a + missing?")
+  }
+
+  expect lines_under(report, "Gaps in the drawing").join("\n") == expected.join("\n")
+}
+
+fn label_on(page: Page, spot: Spot) -> Text {
+  heading =
+    page.lines[..spot.0].last_where(line => line.starts_with("Level")) else panic("no level")
+  "{heading}, line {spot.0}, column {spot.1}"
+}
+
+fn check_report(page: Page, report: Str) {
+  check_gaps(page, report)
+  check_ramps(page, report)
   check_spaces(page, report)
   check_signs(page, report)
   check_traps(page, report)
+}
+
+test "every section of the report agrees with a model driver" (seed: u64) {
+  page = random_page(seed)
+  check_report(page, report_on(page))
+}
+
+// The ramps of the random garages are mostly well drawn, so these have anything at all round them.
+fn random_ramps(seed: u64) -> Page {
+  var rng = random.new(seed), lines = List<Text>()
+  for number in 0..3 {
+    lines.push("Level {number}")
+    for _ in 0..3 {
+      var line = ""
+      for _ in 0..4 {
+        line.add("{Char("aab^>v<^>v<XXX+IOP......."[rng.below(25)])}")
+      }
+
+      lines.push(line)
+    }
+  }
+
+  Page { lines }
+}
+
+test "ramps that are drawn any old way agree with the model, and have every fault" {
+  var faults = Set<Text>(), open_ramps = 0
+  for seed in 0..600 {
+    page = random_ramps(u64(seed))
+    check_report(page, report_on(page))
+    for end in page.spots_of("ab") { faults.add(page.ramp_fault(end) else "matches") }
+    open_ramps += Garage(drawing.parse(page.lines.join("\n"))).landings.size
+  }
+
+  expect faults.size == ramps.Fault.all.size + 1 and open_ramps > 5
 }
 
 test "the random garages have enough going on in them" {
