@@ -36,6 +36,7 @@ pub fn assess(garage: Garage, starts: [Car], ways_out: Visits) -> List<Space> {
     (garage.plan.at(place) is :space(_)) == any space in result { space.place == place }
   }
 
+  claim result.all_distinct(space => space.place)
   claim every space in result { space.opening == spaces.opening(garage.plan, space.place) }
   claim every space in result { space.is_reachable == can_reach(garage, starts, space) }
   claim every space in result { space.is_leavable == can_leave(garage, space) }

@@ -4,6 +4,35 @@ import ./grid { Direction, Place, opposite }
 
 pub type Opening = toward(Direction) | no_lane | unclear
 
+// The rule in README.md, for the claims. It shares nothing with the code below.
+spec fn touches_lane(plan: Drawing, space: Place, side: Direction) -> Bool {
+  plan.beside(space, side) is :arrow(_) | :junction | :barrier
+}
+
+spec fn is_plain_side(plan: Drawing, space: Place, side: Direction) -> Bool {
+  match plan.at(space) {
+    :space(some(given)) => side == given and touches_lane(plan, space, side)
+    :space(none) => every other: Direction { touches_lane(plan, space, other) == (other == side) }
+    else => false
+  }
+}
+
+spec fn is_side_of_row(plan: Drawing, space: Place, side: Direction) -> Bool {
+  touches_lane(plan, space, side) and any way: Direction {
+    way != side
+      and way != opposite(side)
+      and space.beside(way) is some(neighbour)
+      and is_plain_side(plan, neighbour, side)
+  }
+}
+
+pub spec fn opens_to(plan: Drawing, space: Place, side: Direction) -> Bool {
+  opaque
+  is_plain_side(plan, space, side)
+    or (plan.at(space) is :space(none)
+      and every other: Direction { is_side_of_row(plan, space, other) == (other == side) })
+}
+
 // A barrier counts, since it's a piece of lane that has been closed. If it didn't, a space that
 // faces one would turn round to any other lane that it touches.
 fn has_lane(plan: Drawing, space: Place, side: Direction) -> Bool {
@@ -12,6 +41,8 @@ fn has_lane(plan: Drawing, space: Place, side: Direction) -> Bool {
 
 // Whether there's a space here that opens to this side, going by itself and not by its row.
 fn plainly_opens(plan: Drawing, place: Place, side: Direction) -> Bool {
+  claim result == is_plain_side(plan, place, side)
+
   :space(open_side) = plan.at(place) else return false
   if not has_lane(plan, place, side) { return false }
   if open_side is some(given) { return given == side }
@@ -19,6 +50,8 @@ fn plainly_opens(plan: Drawing, place: Place, side: Direction) -> Bool {
 }
 
 fn row_opens(plan: Drawing, space: Place, side: Direction) -> Bool {
+  claim result == is_side_of_row(plan, space, side)
+
   along: Direction = if side is :north | :south { :east } else { :north }
   has_lane(plan, space, side) and [along, opposite(along)].any(way => {
     space.beside(way) is some(neighbour) and plainly_opens(plan, neighbour, side)
@@ -28,15 +61,23 @@ fn row_opens(plan: Drawing, space: Place, side: Direction) -> Bool {
 // A space opens onto the only lane that it touches, or to the side that the drawing gives. One that
 // touches several lanes, as at the end of a row, opens the same way as the space next to it.
 pub fn opening(plan: Drawing, space: Place) -> Opening {
+  claim if plan.at(space) is :space(_) {
+    every side: Direction { (result == :toward(side)) == opens_to(plan, space, side) }
+  }
+
   claim if result is :toward(side) { plan.beside(space, side) is :arrow(_) | :junction | :barrier }
 
   claim if plan.at(space) is :space(some(given)) and result is :toward(side) { side == given }
   claim if plan.at(space) is :space(none) {
-    (result is :no_lane) == every side: Direction { not has_lane(plan, space, side) }
+    (result is :no_lane) == every side: Direction { not touches_lane(plan, space, side) }
+  }
+
+  claim if plan.at(space) is :space(some(given)) {
+    (result is :no_lane) == not touches_lane(plan, space, given)
   }
 
   claim every side: Direction {
-    if plainly_opens(plan, space, side) { result == :toward(side) }
+    if is_plain_side(plan, space, side) { result == :toward(side) }
   }
 
   if Direction.all.first_where(side => plainly_opens(plan, space, side)) is some(side) {

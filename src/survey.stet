@@ -1,11 +1,12 @@
 // Gathers all that there is to say about a drawing.
 import ./gaps { Gap }
-import ./grid { Car, Place }
+import ./grid { Car, Direction, Place }
 import ./parking { Space, can_leave, can_reach }
 import ./ramps { Unmatched }
 import ./roads { Garage }
 import ./routes { can_arrive, can_exit, can_move, entering_cars }
 import ./signs { Signs, leads_out_within, shows_best_way }
+import ./spaces { opening, opens_to }
 import ./traps { Trap, is_trap_for }
 
 pub data Survey {
@@ -17,14 +18,29 @@ pub data Survey {
 }
 
 pub fn of(garage: Garage) -> Survey {
-  // Every space is judged, and is usable exactly if a driver can both reach it and leave.
+  // Every space is judged once, and is usable exactly if a driver can both reach it and leave.
   claim every place: Place {
     (garage.plan.at(place) is :space(_)) == any space in result.spaces { space.place == place }
   }
 
+  claim result.spaces.all_distinct(space => space.place)
   claim every space in result.spaces {
     space.is_usable()
       == (can_reach(garage, entering_cars(garage), space) and can_leave(garage, space))
+  }
+
+  // The reason that's given for an unusable space is true too.
+  claim every space in result.spaces {
+    space.is_reachable == can_reach(garage, entering_cars(garage), space)
+      and space.is_leavable == can_leave(garage, space)
+  }
+
+  // It's judged by the side that the drawing and its row give it.
+  claim every space in result.spaces { space.opening == opening(garage.plan, space.place) }
+  claim every space in result.spaces {
+    every side: Direction {
+      (space.opening == :toward(side)) == opens_to(garage.plan, space.place, side)
+    }
   }
 
   // Following the signs from a usable space reaches an exit. The signs never change, so a driver
