@@ -33,6 +33,11 @@ pub spec fn can_arrive(garage: Garage, starts: [Car], car: Car) -> Bool {
   any moves: Int { can_arrive_within(garage, starts, car, moves) }
 }
 
+pub spec fn can_get_to(garage: Garage, start: Car, car: Car) -> Bool {
+  opaque
+  can_arrive(garage, [start], car)
+}
+
 // `ways_out` has just the cars that can exit, each with the fewest moves that it needs.
 pub spec fn measures_exits(garage: Garage, ways_out: Visits) -> Bool {
   every car: Car {

@@ -4,7 +4,7 @@ import ./grid { Car, Direction, Place }
 import ./parking { Space, can_leave, can_reach }
 import ./ramps { Unmatched }
 import ./roads { Garage }
-import ./routes { can_arrive, can_exit, can_move, entering_cars }
+import ./routes { can_arrive, can_exit, can_get_to, can_move, entering_cars }
 import ./signs { Signs, leads_out_within, shows_best_way }
 import ./spaces { opening, opens_to }
 import ./traps { Trap, is_trap_for }
@@ -15,6 +15,23 @@ pub data Survey {
   traps: List<Trap>,
   spaces: List<Space>,
   signs: Signs,
+}
+
+// A driver sets off from an entrance, or from a space that they could have parked in.
+spec fn is_start(garage: Garage, spaces: [Space], car: Car) -> Bool {
+  opaque
+  garage.plan.at(car.place) is :entrance or any space in spaces {
+    can_reach(garage, entering_cars(garage), space) and space.departure(garage) == car
+  }
+}
+
+spec fn can_be_met(garage: Garage, spaces: [Space], trap: Trap) -> Bool {
+  opaque
+  any start: Car {
+    is_start(garage, spaces, start) and any car: Car {
+      garage.can_hold(car) and can_get_to(garage, start, car) and is_trap_for(garage, car, trap)
+    }
+  }
 }
 
 pub fn of(garage: Garage) -> Survey {
@@ -68,6 +85,11 @@ pub fn of(garage: Garage) -> Survey {
 
   claim result.unmatched_ramps == garage.unmatched_ramps
 
+  // A trap is listed exactly if it's real, and a driver could meet it.
+  claim every trap: Trap {
+    result.traps.has(trap) == can_be_met(garage, result.spaces, trap)
+  }
+
   // No trap is left out, and if there are none, anyone who drives in can always get out again.
   claim every car: Car {
     every trap: Trap {
@@ -94,6 +116,8 @@ pub fn of(garage: Garage) -> Survey {
   spec entrances = entering
   starts = entering + leaving
   found = traps.find(garage, starts, ways_out)
+  prove every car: Car { starts.has(car) == is_start(garage, spaces, car) }
+  proof routes.arrivals_have_a_start(garage, starts)
   proof routes.more_starts_reach_more(garage, entrances, starts)
   prove if found.is_empty() {
     every car: Car {

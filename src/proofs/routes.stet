@@ -61,38 +61,37 @@ pub proof fn more_starts_reach_more(garage: Garage, some_starts: [Car], starts: 
     if can_arrive(garage, some_starts, car) { can_arrive(garage, starts, car) }
   }
 
+  arrivals_have_a_start(garage, some_starts)
+  arrivals_have_a_start(garage, starts)
+}
+
+pub proof fn arrivals_have_a_start(garage: Garage, starts: [Car]) {
+  claim every car: Car {
+    can_arrive(garage, starts, car) == any start in starts { can_get_to(garage, start, car) }
+  }
+
   prove every car: Car {
     every moves: Int {
-      if can_arrive_within(garage, some_starts, car, moves) {
-        can_arrive_within(garage, starts, car, moves)
-      }
+      can_arrive_within(garage, starts, car, moves)
+        == any start in starts { can_arrive_within(garage, [start], car, moves) }
     }
   } by {
-    more_starts_reach_as_soon(garage, some_starts, starts, car, moves)
+    arrival_has_a_start(garage, starts, car, moves)
   }
 }
 
-proof fn more_starts_reach_as_soon(
-  garage: Garage,
-  some_starts: [Car],
-  starts: [Car],
-  car: Car,
-  moves: Int,
-) {
-  require every start in some_starts { starts.has(start) }
+proof fn arrival_has_a_start(garage: Garage, starts: [Car], car: Car, moves: Int) {
   decreases max(moves + 1, 0)
 
-  claim if can_arrive_within(garage, some_starts, car, moves) {
-    can_arrive_within(garage, starts, car, moves)
-  }
+  claim can_arrive_within(garage, starts, car, moves)
+    == any start in starts { can_arrive_within(garage, [start], car, moves) }
 
   if moves >= 0 {
     prove every from: Car {
-      if can_arrive_within(garage, some_starts, from, moves - 1) {
-        can_arrive_within(garage, starts, from, moves - 1)
-      }
+      can_arrive_within(garage, starts, from, moves - 1)
+        == any start in starts { can_arrive_within(garage, [start], from, moves - 1) }
     } by {
-      more_starts_reach_as_soon(garage, some_starts, starts, from, moves - 1)
+      arrival_has_a_start(garage, starts, from, moves - 1)
     }
   }
 }
