@@ -1,11 +1,11 @@
 // What the exit sign should say, for each way into each junction.
 part proofs/signs
 
-import ./grid { Car, Turn, opposite, turned }
+import ./grid { Car, Direction, Place, Turn, opposite, turned }
 import ./roads { Garage }
 import ./routes { can_exit, can_exit_within, can_move, measures_exits }
 import ./search { Visits, is_within }
-import ./spaces
+import ./spaces { opens_to }
 
 pub type Sign = go(Turn) | no_way_out
 
@@ -34,10 +34,23 @@ pub spec fn shows_best_way(garage: Garage, signs: Signs, car: Car) -> Bool {
   }
 }
 
+// Whether a car can come into a junction like this, from a lane or from a space.
+pub spec fn can_come_in(garage: Garage, car: Car) -> Bool {
+  opaque
+  is_from_lane = any from: Car { can_move(garage, from, car) }
+  is_from_space = any space: Place {
+    any side: Direction {
+      opens_to(garage.plan, space, side) and garage.pull_out(space, side) == car
+    }
+  }
+
+  garage.plan.at(car.place) is :junction and (is_from_lane or is_from_space)
+}
+
 pub fn plan(garage: Garage, ways_out: Visits) -> Signs {
   proved require measures_exits(garage, ways_out)
 
-  claim every car: Car { result.has(car) == is_approach(garage, car) }
+  claim every car: Car { result.has(car) == can_come_in(garage, car) }
   claim every car, sign in result { (sign is :no_way_out) == not can_exit(garage, car) }
   claim every car: Car {
     if garage.plan.at(car.place) is :arrow(_) or result.has(car) {
@@ -72,8 +85,8 @@ pub fn plan(garage: Garage, ways_out: Visits) -> Signs {
   signs
 }
 
-// Whether a car can come into a junction like this, from a lane or from a space.
 pub fn is_approach(garage: Garage, car: Car) -> Bool {
+  claim result == can_come_in(garage, car)
   claim if result { garage.plan.at(car.place) is :junction }
   claim every from: Car {
     if can_move(garage, from, car) and garage.plan.at(car.place) is :junction { result }
@@ -81,6 +94,10 @@ pub fn is_approach(garage: Garage, car: Car) -> Bool {
 
   if garage.plan.at(car.place) is not :junction { return false }
   behind = car.place.beside(opposite(car.heading)) else return false
+  prove (garage.drive(Car { ..car, place: behind }, car.heading) == car)
+    == (garage.plan.at(behind) == :arrow(car.heading)
+      or garage.plan.at(behind) is :junction | :entrance)
+  prove garage.pull_out(behind, car.heading) == car
   match garage.plan.at(behind) {
     :arrow(pointing) => pointing == car.heading
     :junction | :entrance => true

@@ -5,7 +5,7 @@ import ./parking { Space, can_leave, can_reach }
 import ./ramps { Unmatched }
 import ./roads { Garage }
 import ./routes { can_arrive, can_exit, can_get_to, can_move, entering_cars }
-import ./signs { Signs, leads_out_within, shows_best_way }
+import ./signs { Signs, can_come_in, leads_out_within, shows_best_way }
 import ./spaces { opening, opens_to }
 import ./traps { Trap, is_trap_for }
 
@@ -77,6 +77,9 @@ pub fn of(garage: Garage) -> Survey {
       }
     }
   }
+
+  // So has every way out of a space onto one, and there are no other signs.
+  claim every car: Car { result.signs.has(car) == can_come_in(garage, car) }
 
   claim every car, sign in result.signs {
     ((sign is :no_way_out) == not can_exit(garage, car))
