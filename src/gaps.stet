@@ -6,6 +6,9 @@ import ./roads { Garage }
 pub type Gap = no_entrance | no_exit | loose_lane(Place)
 
 pub fn find(garage: Garage) -> List<Gap> {
+  claim result.has(:no_entrance) == every place: Place { garage.plan.at(place) is not :entrance }
+  claim result.has(:no_exit) == every place: Place { garage.plan.at(place) is not :exit }
+
   var gaps = List<Gap>()
   if garage.plan.places_of(:entrance).is_empty() { gaps.push(:no_entrance) }
   if garage.plan.places_of(:exit).is_empty() { gaps.push(:no_exit) }

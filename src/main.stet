@@ -35,6 +35,23 @@ fn complain(exit_code: u8, message: Str) -> u8 {
 }
 
 fn main() -> u8 {
+  // A drawing that's read is surveyed just as it was drawn. One that isn't gives 2.
+  claim after drawing.parse(_) returned _ { survey.of called }
+  claim before survey.of(surveyed) {
+    last drawing.parse returned drawn and identical(surveyed.plan, drawn)
+  }
+
+  claim if drawing.parse failed _ { result == 2 }
+
+  // Unless output is lost, the survey's report is printed, and the code says if it's all clear.
+  claim (result == 3) == io.with_stdout failed _
+  claim every survey.of(surveyed) returned findings {
+    result == 3
+      or (result == (if findings.is_all_clear() { 0 } else { 1 })
+        and io.printed() is some(output)
+        and output.starts_with(report.write(surveyed.plan, findings)))
+  }
+
   options = cli.read<Options>("garage") catch e { return cli.report(e) }
   input = io.reader_or_stdin(options.file?.path()).read_all() catch e {
     return complain(bad_input_code, "{e}")

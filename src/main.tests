@@ -108,6 +108,60 @@ test "a gap in the drawing is a problem, even if nobody is trapped" with scenari
   })
 }
 
+const problem_titles: List<Text> = [
+  "Gaps in the drawing",
+  "Unmatched ramps",
+  "Traps",
+  "Spaces that can't be used",
+]
+
+fn problems_in(report: Str) -> List<Text> {
+  problem_titles.filter(title => report.contains("\n{title}\n"))
+}
+
+test "each kind of problem gives 1 by itself, with or without --spaces" with scenarios {
+  (row, title) = each(
+    (">O", "Gaps in the drawing"),
+    ("a", "Unmatched ramps"),
+    ("I>X", "Traps"),
+    ("P", "Spaces that can't be used"),
+    ("X>P", "Spaces that can't be used"),
+  )
+  options = each("", "--spaces")
+  with_tool(() => {
+    result = run_command(options, input: "{sound_garage}\n{row}")
+    expect problems_in(result.stdout) == [title] and result.exit_code == 1
+  })
+}
+
+test "a closed ramp, or a sign with no way out where nobody can drive, gives 0" with scenarios {
+  with_tool(() => {
+    closed_ramp = run_command("", input: "{sound_garage}\nXa\nLevel 2\naX")
+    expect closed_ramp == CommandResult { stdout: "2 levels, 2 spaces, 2 usable.\n" }
+    closed_lane = run_command("--spaces", input: "{sound_garage}\nX>+")
+    expect closed_lane.stdout.contains(": no way out\n") and closed_lane.exit_code == 0
+  })
+}
+
+test "after any one slip, the code is 1 exactly if the report lists a problem" with scenarios {
+  sound = "Level 1\n.PP..\nI>+>a\n..O..\nLevel 2\na>>O.\n.P...\n"
+  var seen_alone = Set<Text>()
+  with_tool(() => {
+    expect run_command("", input: sound).exit_code == 0
+    for at, drawn in sound.bytes {
+      if not ".PI>+aO".bytes.has(drawn) { continue }
+      for slip in "^>v<+IOPXab.".chars {
+        result = run_command("", input: "{sound[..at]}{slip}{sound[at + 1..]}")
+        problems = problems_in(result.stdout)
+        expect result.exit_code == if problems.is_empty() { 0 } else { 1 }
+        if problems is [title] { seen_alone.add(title) }
+      }
+    }
+  })
+
+  expect seen_alone == Set.of(problem_titles)
+}
+
 test "--spaces says which side of each space is open" with scenarios {
   with_tool(() => {
     expect run_command("--spaces", input: "Level 1\nPPPP\nI>>vP\n.P.O").stdout.ends_with("""

@@ -10,12 +10,23 @@ import ./survey { Survey }
 import ./traps { Trap }
 
 pub fn write(plan: Drawing, found: Survey) -> Text {
+  claim result.starts_with(summary(plan, found) + problems(plan, found))
+
   summary(plan, found)
-    + section("Gaps in the drawing", found.gaps.map(gap => gap_line(plan, gap)))
+    + problems(plan, found)
+    + section("Exit signs", sign_lines(plan, found.signs))
+}
+
+fn problems(plan: Drawing, found: Survey) -> Text {
+  // The exit code comes from `is_all_clear`, so this holds it to the report.
+  claim if every ramp in found.unmatched_ramps { ramp.ends.size > 0 } {
+    result.is_empty() == found.is_all_clear()
+  }
+
+  section("Gaps in the drawing", found.gaps.map(gap => gap_line(plan, gap)))
     + section("Unmatched ramps", ramp_lines(plan, found.unmatched_ramps))
     + section("Traps", found.traps.map(trap => trap_line(plan, trap)))
     + section("Spaces that can't be used", unusable_space_lines(plan, found.spaces))
-    + section("Exit signs", sign_lines(plan, found.signs))
 }
 
 pub fn list_spaces(plan: Drawing, found: Survey) -> Text {
@@ -33,6 +44,8 @@ fn summary(plan: Drawing, found: Survey) -> Text {
 
 // A section with nothing in it is left out.
 fn section(title: Str, lines: [Text]) -> Text {
+  claim result.is_empty() == lines.is_empty()
+
   if lines.is_empty() { return "" }
   var text = "\n{title}\n"
   for line in lines { text.add("  {line}\n") }
@@ -54,6 +67,8 @@ fn gap_line(plan: Drawing, gap: Gap) -> Text {
 }
 
 fn ramp_lines(plan: Drawing, unmatched: [Unmatched]) -> List<Text> {
+  claim result.is_empty() == every ramp in unmatched { ramp.ends.is_empty() }
+
   unmatched.flat_map(ramp => ramp.ends.map(end => {
     "{label(plan, end)}: ramp {ramp.name} {ramp.fault.message}"
   }))
@@ -99,8 +114,12 @@ fn verdict(plan: Drawing, space: Space) -> Str {
 type Run { first: Place, last_column: Int, remark: Text }
 
 fn runs_of(plan: Drawing, spaces: [Space], remark_on: fn(Space) -> Text) -> List<Text> {
+  claim result.is_empty() == spaces.is_empty()
+
   var runs = List<Run>()
-  for space in spaces {
+  for index, space in spaces {
+    invariant runs.is_empty() == (index == 0)
+
     remark = remark_on(space)
     if edit runs.last() is some(run)
         and run.first.line == space.place.line
@@ -121,6 +140,8 @@ fn run_label(plan: Drawing, run: Run) -> Text {
 }
 
 fn unusable_space_lines(plan: Drawing, spaces: [Space]) -> List<Text> {
+  claim result.is_empty() == every space in spaces { space.is_usable() }
+
   runs_of(plan, spaces.filter(space => not space.is_usable()), space => verdict(plan, space))
 }
 

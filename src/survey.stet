@@ -2,7 +2,7 @@
 import ./gaps { Gap }
 import ./grid { Car, Direction, Place }
 import ./parking { Space, can_leave, can_reach }
-import ./ramps { Unmatched }
+import ./ramps { Unmatched, is_listed, is_unmatched }
 import ./roads { Garage }
 import ./routes { can_arrive, can_exit, can_get_to, can_move, entering_cars }
 import ./signs { Signs, can_come_in, leads_out_within, shows_best_way }
@@ -86,7 +86,13 @@ pub fn of(garage: Garage) -> Survey {
       and shows_best_way(garage, result.signs, car)
   }
 
+  // A ramp is listed exactly if it doesn't match, and then at one end at least.
   claim result.unmatched_ramps == garage.unmatched_ramps
+  claim every name: Char {
+    is_listed(result.unmatched_ramps, name) == is_unmatched(garage.plan, name)
+  }
+
+  claim every ramp in result.unmatched_ramps { ramp.ends.size > 0 }
 
   // A trap is listed exactly if it's real, and a driver could meet it.
   claim every trap: Trap {
@@ -108,6 +114,18 @@ pub fn of(garage: Garage) -> Survey {
     every car: Car {
       if can_arrive(garage, entering_cars(garage), car) { can_exit(garage, car) }
     }
+  }
+
+  // A garage is never called all clear while it could let a driver down.
+  claim if result.is_all_clear() {
+    (any place: Place { garage.plan.at(place) is :entrance })
+      and (every car: Car {
+        if can_arrive(garage, entering_cars(garage), car) { can_exit(garage, car) }
+      })
+      and (every space in result.spaces {
+        can_reach(garage, entering_cars(garage), space) and can_leave(garage, space)
+      })
+      and every name: Char { not is_unmatched(garage.plan, name) }
   }
 
   ways_out = routes.to_exits(garage)

@@ -31,3 +31,13 @@ expect_text err 'no such file or folder'
 
 expect_exit 0 --help
 expect_text out usage
+
+# A report that can't be written gives 3, whatever it would have said.
+if [ -w /dev/full ]; then
+  for drawing in sound.txt barred.txt; do
+    code=0
+    "$PROGRAM" "$drawing" > /dev/full 2> err || code=$?
+    [ "$code" = 3 ] || { echo "$drawing: expected exit code 3 on a full disk, but got $code"; exit 1; }
+    expect_text err 'the report is incomplete'
+  done
+fi
