@@ -170,8 +170,50 @@ fn check_signs(page: Page, report: Str) {
 
   signs = printed_signs(report)
   expect Set.of(signs.keys()) == Set.of(arrivals.filter(driver => page.at(driver.spot) == '+'))
-  for driver, _ in signs {
+  for driver, words in signs {
     expect follow_signs(page, signs, driver) == page.moves_to_exit(driver)
+    expect words == best_sign(page, driver)
+  }
+
+  var expected = List<Text>()
+  for spot in page.spots_of("+") {
+    drivers = steps.map(facing => Driver { spot, facing }).filter(driver => signs.has(driver))
+    if not drivers.is_empty() { expected.push(label_on(page, spot)) }
+    for driver in drivers { expected.push("{comes_from(page, driver)}: {signs[driver]}") }
+  }
+
+  expect lines_under(report, "Exit signs").join("\n") == expected.join("\n")
+}
+
+// Of equally short ways out, this takes straight on, then left, then right.
+fn best_sign(page: Page, driver: Driver) -> Str {
+  left = to_left(driver.facing)
+  fewest = page.moves_to_exit(driver) else return "no way out"
+  for (words, step) in [("straight on", driver.facing), ("turn left", left)] {
+    if page.go(driver, step) is some(next) and page.moves_to_exit(next) == fewest - 1 {
+      return words
+    }
+  }
+
+  "turn right"
+}
+
+fn comes_from(page: Page, driver: Driver) -> Text {
+  behind = back(driver.facing)
+  side = compass.first_where(point => point.1 == behind)?.0 else panic("not a step")
+  is_space = "PNESW".bytes.has(page.at(after(driver.spot, behind)))
+  if is_space { "from the space to the {side}" } else { "from the {side}" }
+}
+
+fn dead_end_for(page: Page, driver: Driver) -> Text {
+  if page.at(driver.spot) == '+' { return "dead end for drivers {comes_from(page, driver)}" }
+  ahead = page.at(after(driver.spot, driver.facing))
+  match ahead {
+    'X' => "dead end at a barrier"
+    'I' => "dead end at an entrance"
+    'a' | 'b' => "dead end at ramp {Char(ahead)}, which is closed or unmatched"
+    '^' | '>' | 'v' | '<' => "dead end at an oncoming arrow"
+    else => "dead end"
   }
 }
 
@@ -188,15 +230,11 @@ fn check_traps(page: Page, report: Str) {
     } else if page.at(driver.spot) == 'I' {
       expected.add((driver.spot, "this entrance leads to no exit"))
     } else if steps.all(step => page.go(driver, step) is none) {
-      expected.add((driver.spot, "dead end"))
+      expected.add((driver.spot, dead_end_for(page, driver)))
     }
   }
 
-  listed: List<(Spot, Text)> = remarks(report, "Traps").map(((spot, remark)) => {
-    (spot, if remark.starts_with("dead end") { "dead end" } else { remark })
-  })
-
-  expect Set.of(listed) == expected
+  expect remarks(report, "Traps").sorted() == expected.keys().sorted()
 }
 
 fn check_ramps(page: Page, report: Str) {
@@ -237,6 +275,11 @@ fn check_report(page: Page, report: Str) {
 
 test "every section of the report agrees with a model driver" (seed: u64) {
   page = random_page(seed)
+  check_report(page, report_on(page))
+}
+
+test "a plaza of junctions, which has ties from every side, agrees with the model" {
+  page = Page { lines: ["Level 1", ".O.O.", "O+++O", "I+++.", "O+++O", ".O.O."] }
   check_report(page, report_on(page))
 }
 
