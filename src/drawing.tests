@@ -9,6 +9,17 @@ test "each symbol" {
   expect squares_of("#. #").is_empty()
 }
 
+test "every digit and small letter but v is a ramp" {
+  names = "0123456789abcdefghijklmnopqrstuwxyzéλж"
+  expect squares_of(names) == names.char_list().map(name => Square.ramp(name))
+}
+
+test "other capitals and punctuation are refused" {
+  for symbol in `!"$%&'()*,-/:;=?@ABCDFGHJKLMQRTUVYZ[\]_{|}~`.chars {
+    expect mistake_in("Level 1\n>{symbol}") == "line 2, column 2: unknown symbol '{symbol}'"
+  }
+}
+
 test "a place is a line of the file, and a column in characters" {
   drawing = parse("// Repairs\n\nLevel Ground floor // north wing\n é+\n\n  LEVEL\tB2\n#I // in")
   expect drawing.levels
@@ -35,7 +46,8 @@ test "each mistake says where it is" {
   expect mistake_in("\nI>O") == "line 2: expected a heading, such as \"Level 1\""
   expect mistake_in(each("Level", "Level  ", "level2"))
     == "line 1: a heading is \"Level\", a blank and the level's name"
-  expect mistake_in("Level A\nlevel a") == "line 2: an earlier level has the same name"
+  expect mistake_in(each("Level A\nlevel a", "Level Été\nlevel éTÉ"))
+    == "line 2: an earlier level has the same name"
   expect mistake_in("Level 1\n>\t>") == "line 2, column 2: use blanks in place of a tab"
   expect mistake_in("Level 1\n>>V") == "line 2, column 3: unknown symbol 'V'"
   expect mistake_in("Level 1\n>\u{a0}>") == "line 2, column 2: unknown symbol U+00A0"

@@ -175,6 +175,14 @@ test "--spaces says which side of each space is open" with scenarios {
   })
 }
 
+test "a level's name can't send codes to the terminal" with scenarios {
+  with_tool(() => {
+    report = run_command("", input: "Level \u{1b}[2J\r1\nP").stdout
+    expect report.contains("1, line 2, column 1: not open to any lane\n")
+    expect not report.contains("\u{1b}") and not report.contains("\r")
+  })
+}
+
 const hospital: [u8] = embed "../examples/hospital.txt"
 const hospital_report: [u8] = embed "../examples/hospital.report"
 
