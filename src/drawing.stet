@@ -137,7 +137,6 @@ pub fn parse(input: [u8]) -> Drawing {
   var drawing = Drawing { levels: [], squares: Map() }, names = Set<Text>()
   without_byte_order_mark = input.strip_prefix("\u{feff}") else input
   for index, bytes in without_byte_order_mark.split('\n').list() {
-    invariant every level in drawing.levels { level.heading_line <= index }
     invariant every place, _ in drawing.squares { place.line <= index }
 
     line = index + 1

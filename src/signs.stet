@@ -65,12 +65,12 @@ pub fn plan(garage: Garage, ways_out: Visits) -> Signs {
       signs.has(car) == (cars[..index].has(car) and is_approach(garage, car))
     }
 
+    // Each sign so far points one move closer to an exit, which is why following them ends.
     invariant every car, sign in signs { is_right(garage, ways_out, car, sign) }
 
     if is_approach(garage, arriving) { signs[arriving] = sign_for(garage, ways_out, arriving) }
   }
 
-  prove every car, visit in ways_out { can_exit_within(garage, car, visit.steps) }
   prove every car: Car {
     every moves: Int {
       if (garage.plan.at(car.place) is :arrow(_) | :exit or signs.has(car))

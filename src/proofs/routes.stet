@@ -61,7 +61,10 @@ pub proof fn more_starts_reach_more(garage: Garage, some_starts: [Car], starts: 
     if can_arrive(garage, some_starts, car) { can_arrive(garage, starts, car) }
   }
 
+  // Each arrival comes from some one start, and that start is in both lists.
   arrivals_have_a_start(garage, some_starts)
+
+  // It follows that the car arrives from `starts` too.
   arrivals_have_a_start(garage, starts)
 }
 
