@@ -8,6 +8,7 @@ SPEC.md is a short brief, so these were decided without the owner.
 - **Which lane does a space open onto, if several touch it?** It follows its row. If the row doesn't settle it, the space isn't counted as usable, and staff are asked to say which side is open. A guess could send a driver over a kerb.
 - **May a driver turn round?** No, neither at a junction nor by pulling into a space, which may be taken.
 - **Is a section that's closed on purpose a problem?** The drawing can't say what was meant, so its spaces are listed like any others that can't be reached, and the exit code is 1.
+- **Does a ramp match if one end has a barrier beside it, and no arrow?** The drawing can't say what's under a barrier, so it's taken for that end's arrow, and the ramp counts as closed and isn't listed. That's so even if the barrier was meant for a lane that runs past. Nobody is sent onto the ramp, and a driver who could reach it is listed as trapped.
 
 ## Rules that must always hold
 
@@ -15,9 +16,10 @@ SPEC.md is a short brief, so these were decided without the owner.
 2. I'm never sent against an arrow, through a barrier or a wall, or into a U-turn.
 3. A space is called usable exactly when I can drive to it from an entrance, and from it to an exit.
 4. Whichever way I come into a junction, there's a sign for me, and its left and right are mine. It says "no way out" only if there's none.
-5. Every ramp that doesn't match is reported, and I'm never sent onto one.
-6. Wherever I could drive into a part of the garage that has no way out, the report says so.
+5. Every ramp that doesn't match is reported, and I'm never sent onto one. One that matches isn't reported, and is open unless it's barred.
+6. Wherever I could drive into a part of the garage that has no way out, the report says so. Every trap that it lists is real.
 7. Closing a lane with a barrier never turns a space round to face another lane.
+8. A drawing gets exit code 0 only if its whole report was written, and lists no problem.
 
 ## Other rules
 
@@ -27,4 +29,5 @@ SPEC.md is a short brief, so these were decided without the owner.
 - An unmatched ramp is treated as closed. A ramp needs its own arrow at each end, so a `+` that touches one doesn't lead onto it.
 - A space that a lane points straight into can be reached but not left, since leaving would go against the arrow.
 - "Gaps in the drawing" lists a missing entrance or exit, and any lane that nothing leads into, unless it begins after a barrier or a ramp.
+- Control characters in a level's name are replaced in the report.
 - The file is UTF-8, with LF or CR LF. A tab or an unknown symbol in a row, a row before the first heading, or two levels with the same name (in any case) stops the run, and only the first such mistake is reported.

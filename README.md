@@ -7,7 +7,7 @@ Build it with `stet build -o garage`, and then:
     ./garage examples/hospital.txt             # with no file, it reads standard input
     ./garage --spaces examples/hospital.txt    # also lists which side of each space is open
 
-It exits with 0 if all is well, 1 if it lists any problem, 2 if the drawing or the command line can't be read, and 3 if the report couldn't be written.
+It exits with 0 if all is well, 1 if it lists any problem, 2 if the drawing or the command line can't be read, and 3 if the report couldn't be written. If a pipe's reader stops early, as `head` does, it ends quietly with 141.
 
 ## An example
 
@@ -97,20 +97,21 @@ Begin each level with a line such as `Level 1` or `Level Roof`. Text after `//` 
 
 ## What's proved, and what's tested
 
-These are proved, for every drawing once it has been read. They take for granted that the command finishes, which is only tested.
+These are proved, for every drawing once it has been read. They're about the findings that the report is written from, and take for granted that the command finishes without a crash.
 
-- Following the arrows and the exit signs from any usable space reaches an exit, so it never loops.
-- No move goes against an arrow, turns round at a junction, or passes through a barrier, a wall or a space.
-- Every space is judged, and it's usable exactly when permitted moves lead to its lane from an entrance, and from it to an exit.
-- Every move into a junction has a sign. It says "no way out" exactly when there's none, and otherwise the signs get the driver out in the fewest moves.
-- Every wrong turn and dead end that a driver could meet on the way from an entrance is listed, as is every entrance with no way out. If no trap is listed, anyone who drives in can always drive out.
-- A ramp that doesn't have exactly two ends is listed. Nobody is sent onto a listed ramp, and a ramp only ever leads to its own other end.
-- Drawing barriers over lanes never changes which side of a space is open.
+- **Moves.** The moves that are worked out are exactly those that "Drawing a garage" permits. None goes against an arrow, turns round at a junction, passes through a barrier, a wall or a space, or joins a junction to a lane that only runs past it. Only a ramp leads to another level.
+- **Ramps.** A ramp is listed exactly when it doesn't have two ends, has both on one level, or has arrows that disagree or are unclear. It's listed with all its ends and a reason that's true, and nobody is sent onto it. Any other ramp leads to its own other end, unless a barrier stands in place of an end's arrow.
+- **Spaces.** Every space is judged once, by the open side that "Drawing a garage" gives it. It's usable exactly when permitted moves lead to its lane from an entrance, and from it to an exit. Drawing barriers over lanes never changes which side is open.
+- **Signs.** Following the arrows and the exit signs from any usable space reaches an exit, so it never loops. There's a sign for every way into a junction, from a lane or a space, and for nothing else. It says "no way out" exactly when there's none, and otherwise the signs get the driver out in the fewest moves. A left or right turn is the driver's own.
+- **Traps.** A wrong turn, a dead end or an entrance with no way out is listed exactly when a driver could meet it, after coming in by an entrance or pulling out of a space that can be reached. If no trap is listed, an exit can be reached from anywhere that a driver can get to before parking.
+- **The exit code.** A write that fails gives 3. Otherwise the report is printed, and the code is 0 if it lists no gap, unmatched ramp, trap or unusable space, and 1 if it lists any. So a garage that gets 0 has an entrance, every ramp matches, every space is usable and nobody who drives in is trapped. A drawing with a mistake in it gives 2.
 
-These are only tested, by examples and by driving an independent model round random garages as the printed report directs:
+These are only tested, by examples and by comparing the printed report with an independent model on random garages:
 
-- reading the drawing, and wording the report, including that "left" is the driver's left
-- that no move which the rules above permit is overlooked
-- which lane a space opens onto when it touches several
+- reading the drawing: which symbol is which, and which line and column it's in
+- putting the findings into words, such as that a left turn is printed as "turn left", and that each finding is printed with the right level, line and column
+- which lanes "Gaps in the drawing" lists as having nothing leading into them
+- which turn a sign takes when two ways out are equally short
+- that the command finishes without a crash, even on damaged input and very large garages
 
-The exit codes, the "Gaps in the drawing" section, and the reporting of ramps whose ends are on one level or whose arrows disagree are tested by examples alone.
+`--help`, and the exit code for a bad command line, a missing file or a closed pipe, are tested by examples alone. No rule is left to a check at run time.
