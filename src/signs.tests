@@ -39,3 +39,21 @@ test "a space that opens onto a junction has a sign, and one that backs onto it 
   expect signs_of(["P", "+O"]) == Map.of_pairs([(car_at(3, 1, :south), Sign.go(:left))])
   expect signs_of(["N", "+O"]).is_empty()
 }
+
+test "no sign sends a driver back along a one-way lane, where two of its junctions touch" {
+  signs = signs_of(["..O", "I>++>>>O", "...^", "...I"])
+  expect signs[car_at(3, 4, :north)] == :go(:right)
+  expect not signs.has(car_at(3, 3, :west))
+}
+
+test "where two pairs of lanes cross, the signs keep to each lane's direction" {
+  signs = signs_of(["..v^", "O<++<", ".>++>", "..v^"])
+  expect signs[car_at(4, 3, :east)] == :go(:straight)
+  expect signs[car_at(4, 4, :east)] == :go(:left)
+  expect signs[car_at(3, 4, :north)] == :go(:left)
+}
+
+test "a lane stays one-way through its junctions when a barrier closes it" {
+  signs = signs_of(["..O", each("I>++X>O", "IX++>>X", "IX++X>O", "I>++X+>O"), "...^", "...I"])
+  expect signs[car_at(3, 4, :north)] == :no_way_out
+}
