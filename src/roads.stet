@@ -1,6 +1,7 @@
 // The movements that the drawing permits.
 import ./drawing { Drawing, on_same_level }
 import ./grid { Car, Direction, Place, opposite }
+import ./lanes { runs_through }
 import ./ramps {
   Unmatched, is_described, is_listed, is_open, is_sound_landing, is_unmatched, lists_odd_ramps,
 }
@@ -83,6 +84,9 @@ pub fn Garage.drive(self, car: Car, toward: Direction) -> Car? {
   claim if result is some(next) and @plan.at(next.place) is :arrow(pointing) {
     next.heading == pointing
   }
+
+  // Nor does anybody go back along a lane where it runs through junctions.
+  claim if result is not none { not runs_through(@plan, car.place, opposite(toward)) }
 
   // Nobody turns round at a junction.
   claim if result is not none and @plan.at(car.place) is :junction {
