@@ -5,6 +5,7 @@
 SPEC.md is a short brief, so these were decided without the owner.
 
 - **Are there two-way lanes or ramps?** The spec speaks only of one-way arrows, so there are none. Draw two one-way lanes or ramps.
+- **Which way may a driver cross between junctions that touch, if no lane runs straight through them?** Either way, as at a gap between two lanes that lie side by side. If the link is really one-way, a sign could point the wrong way along it. The alternative is to list each such link as a gap, so that staff have to draw its arrow.
 - **Which lane does a space open onto, if several touch it?** It follows its row. If the row doesn't settle it, the space isn't counted as usable, and staff are asked to say which side is open. A guess could send a driver over a kerb.
 - **May a driver turn round?** No, neither at a junction nor by pulling into a space, which may be taken.
 - **Is a section that's closed on purpose a problem?** The drawing can't say what was meant, so its spaces are listed like any others that can't be reached, and the exit code is 1.
@@ -13,7 +14,7 @@ SPEC.md is a short brief, so these were decided without the owner.
 ## Rules that must always hold
 
 1. If I follow the exit signs from a usable space, I get to an exit, and never go round in circles.
-2. I'm never sent against an arrow, through a barrier or a wall, or into a U-turn.
+2. I'm never sent against an arrow, back along a lane that runs straight through junctions, through a barrier or a wall, or into a U-turn.
 3. A space is called usable exactly when I can drive to it from an entrance, and from it to an exit.
 4. Whichever way I come into a junction, there's a sign for me, and its left and right are mine. It says "no way out" only if there's none.
 5. Every ramp that doesn't match is reported, and I'm never sent onto one. One that matches isn't reported, and is open unless it's barred.

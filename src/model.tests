@@ -81,6 +81,17 @@ fn Page.take_ramp(self, start: Spot) -> Driver? {
   Driver { spot: after(end, step), facing: step }
 }
 
+// Returns the first symbol in this direction that isn't a junction.
+fn Page.past_junctions(self, spot: Spot, step: Step) -> u8 {
+  if @at(spot) == '+' { @past_junctions(after(spot, step), step) } else { @at(spot) }
+}
+
+fn Page.is_against_lane(self, junction: Spot, step: Step) -> Bool {
+  oncoming = arrow_for(back(step))
+  [oncoming, 'I', 'X'].has(@past_junctions(junction, step))
+    and [oncoming, 'O', 'X'].has(@past_junctions(junction, back(step)))
+}
+
 pub fn Page.go(self, driver: Driver, step: Step) -> Driver? {
   here = @at(driver.spot)
   spot = after(driver.spot, step)
@@ -93,6 +104,7 @@ pub fn Page.go(self, driver: Driver, step: Step) -> Driver? {
     return none
   }
 
+  if here == '+' and @is_against_lane(driver.spot, step) { return none }
   is_open = there == '+' or there == arrow_for(step) or (there == 'O' and here != 'I')
   if is_open { Driver { spot, facing: step } } else { none }
 }

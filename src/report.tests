@@ -283,6 +283,16 @@ test "a plaza of junctions, which has ties from every side, agrees with the mode
   check_report(page, report_on(page))
 }
 
+test "a row or a column of junctions agrees with the model, whatever is at its ends" {
+  for first in "^>v<IOXPa.".chars {
+    for last in "^>v<IOXPb.".chars {
+      row = Page { lines: ["Level 1", ".OIO.", "{first}+++{last}"] }
+      column = Page { lines: ["Level 1", ".{first}", "O+", "I+", "O+", ".{last}"] }
+      for page in [row, column] { check_report(page, report_on(page)) }
+    }
+  }
+}
+
 // The ramps of the random garages are mostly well drawn, so these have anything at all round them.
 fn random_ramps(seed: u64) -> Page {
   var rng = random.new(seed), lines = List<Text>()

@@ -10,7 +10,11 @@ pub type Garage {
   pub readonly plan: Drawing,
   pub readonly landings: Map<Place, Car>,
   pub readonly unmatched_ramps: List<Unmatched>,
+  through_traffic: Set<Car>,
 }
+  claim every car: Car {
+    @through_traffic.has(car) == runs_through(@plan, car.place, car.heading)
+  }
   claim every start, landing in @landings {
     is_sound_landing(@plan, @unmatched_ramps, start, landing)
   }
@@ -29,7 +33,8 @@ pub fn Garage.new(take plan: Drawing) -> Garage {
   claim identical(result.plan, old plan)
 
   paired = ramps.pair_up(plan)
-  Garage { plan, landings: paired.landings, unmatched_ramps: paired.unmatched }
+  through_traffic = lanes.through_traffic(plan)
+  Garage { plan, landings: paired.landings, unmatched_ramps: paired.unmatched, through_traffic }
 }
 
 // A car on an arrow always faces the way that it points. Anywhere else, it faces the way it came.
@@ -45,6 +50,7 @@ fn Garage.may_set_off(self, car: Car, toward: Direction) -> Bool {
   match @plan.at(car.place) {
     :arrow(pointing) => car.heading == pointing and toward == pointing
     :junction => toward != opposite(car.heading)
+      and not @through_traffic.has(Car { place: car.place, heading: opposite(toward) })
     :entrance => true
     :exit | :barrier | :ramp(_) | :space(_) | :wall => false
   }
@@ -65,6 +71,7 @@ pub spec fn is_permitted(garage: Garage, car: Car, toward: Direction, next: Car)
       :entrance | :barrier | :space(_) | :wall => false
     }
     :junction => toward != opposite(car.heading)
+      and not runs_through(garage.plan, car.place, opposite(toward))
       and (there == :arrow(toward) or there is :junction | :exit)
       and is_straight_on
     :entrance => (there == :arrow(toward) or there is :junction) and is_straight_on

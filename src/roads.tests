@@ -18,7 +18,7 @@ test "a junction leads onto the arrows that point away from it" {
   expect garage_of(["<<<", ">+O", ">>>"]).next_cars(arriving) == [car_at(3, 3, :east)]
 }
 
-test "junctions that touch can be crossed either way, but nobody turns round" {
+test "junctions with no lane through them can be crossed either way, but nobody turns round" {
   garage = garage_of(["+++"])
   expect garage.next_cars(car_at(2, 2, :east)) == [car_at(2, 3, :east)]
   expect garage.next_cars(car_at(2, 2, :west)) == [car_at(2, 1, :west)]

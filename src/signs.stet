@@ -94,13 +94,10 @@ pub fn is_approach(garage: Garage, car: Car) -> Bool {
 
   if garage.plan.at(car.place) is not :junction { return false }
   behind = car.place.beside(opposite(car.heading)) else return false
-  prove (garage.drive(Car { ..car, place: behind }, car.heading) == car)
-    == (garage.plan.at(behind) == :arrow(car.heading)
-      or garage.plan.at(behind) is :junction | :entrance)
   prove garage.pull_out(behind, car.heading) == car
   match garage.plan.at(behind) {
-    :arrow(pointing) => pointing == car.heading
-    :junction | :entrance => true
+    :arrow(_) | :junction | :entrance =>
+      garage.drive(Car { ..car, place: behind }, car.heading) == car
     :space(_) => spaces.opening(garage.plan, behind) == :toward(car.heading)
     :exit | :barrier | :ramp(_) | :wall => false
   }

@@ -27,6 +27,10 @@ test "a ramp that doesn't match is a dead end" {
 }
 
 test "a trap is listed even if only a driver who has parked could meet it" {
-  expect traps_of(["..P", "I++O"])
+  expect traps_of(["..P", ".++O", ".I"])
     == [:dead_end(car_at(3, 2, :west)), :wrong_turn(Place { line: 3, column: 3 }, :west)]
+}
+
+test "turning the wrong way along a one-way lane isn't a move, so it's no trap" {
+  expect traps_of([each("...P.", "..PP."), each("I>++>O", "I>++O", ".I++O")]).is_empty()
 }

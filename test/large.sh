@@ -28,3 +28,8 @@ PYTHON
 "$PROGRAM" plaza.txt > out
 test "$(grep -c '^    from the' out)" = $((4 * 300 * 299 + 1))
 test "$(grep -c 'no way out' out)" = 0
+
+# One lane through a very long row of junctions, which all take their direction from its two ends.
+python3 -c 'print("Level 1\nI>" + "+" * 50000 + ">O")' > row.txt
+"$PROGRAM" row.txt > out
+test "$(grep -c '^    from the' out)" = 50000
