@@ -210,3 +210,22 @@ test "a reader that goes away ends the tool with 141" with scenarios {
     expect process.wait_for_exit(1m) == 141
   })
 }
+
+test "no sign points to a closed ramp, though another lane bends away beside its end"
+    with scenarios {
+  with_tool(() => {
+    result = run_command("", input: """
+      Level 1
+      .P
+      I>+>>>>>>>O
+      ..v
+      ..a
+      Level 2
+      ..aX>O
+      I>v
+      ..O
+      """)
+    expect result.stdout.ends_with("  Level 1, line 3, column 3\n    from the west: straight on\n")
+    expect problems_in(result.stdout) == ["Unmatched ramps", "Traps"] and result.exit_code == 1
+  })
+}
