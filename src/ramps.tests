@@ -41,3 +41,44 @@ test "a barrier at either end closes a ramp, which still matches" {
   expect faults_of(">Xa", each("a>", "aX>")).is_empty()
   expect faults_of(">a", "aX>").is_empty()
 }
+
+// A level with ramp a's end in the middle, and `own` on the first square of the ramp's lane.
+// Another lane goes `inward` to a square on the end's `side`, and goes `onward` from there.
+fn end_beside_lane(
+  own: Char,
+  own_side: Direction,
+  side: Direction,
+  inward: Direction,
+  onward: Direction,
+) -> Text {
+  end = Place { line: 2, column: 2 }
+  passing = step(end, side)
+  var rows: List<List<Text>> = List.filled(5, List.filled(5, "."))
+  for (place, symbol) in [
+    (step(passing, opposite(inward)), arrow_for(inward)),
+    (passing, arrow_for(onward)),
+    (step(end, own_side), own),
+    (end, 'a'),
+  ] {
+    rows[place.line][place.column] = "{symbol}"
+  }
+
+  rows.map(row => row.join("")).join("\n")
+}
+
+fn step(place: Place, way: Direction) -> Place { place.beside(way) else panic("off the page") }
+fn arrow_for(way: Direction) -> Char { Char("^>v<"[Int(way)]) }
+
+test "a barrier on a ramp's own arrow closes it, however another lane passes that end" {
+  (own_side, side) = (each(Direction.all), each(Direction.all))
+  (inward, onward) = (each(Direction.all), each(Direction.all))
+  is_separate_lane = side != own_side and inward != side and onward != opposite(side)
+  if not is_separate_lane or onward == opposite(inward) { return }
+
+  closed = end_beside_lane('X', own_side, side, inward, onward)
+  expect ramps_of(each(">a", "a>"), closed).landings.is_empty()
+
+  // Without the barrier it's open, unless the other lane could be taken for a second way off it.
+  open = end_beside_lane(arrow_for(own_side), own_side, side, inward, onward)
+  expect ramps_of(">a", open).landings.is_empty() == (onward == side)
+}
