@@ -9,7 +9,8 @@ SPEC.md is a short brief, so these were decided without the owner.
 - **Which lane does a space open onto, if several touch it?** It follows its row. If the row doesn't settle it, the space isn't counted as usable, and staff are asked to say which side is open. A guess could send a driver over a kerb.
 - **May a driver turn round?** No, neither at a junction nor by pulling into a space, which may be taken.
 - **Is a section that's closed on purpose a problem?** The drawing can't say what was meant, so its spaces are listed like any others that can't be reached, and the exit code is 1.
-- **Does a ramp match if one end has a barrier beside it, and no arrow?** The drawing can't say what's under a barrier, so it's taken for that end's arrow, and the ramp counts as closed and isn't listed. That's so even if the barrier was meant for a lane that runs past. Nobody is sent onto the ramp, and a driver who could reach it is listed as trapped.
+- **Does a ramp match if one end has a barrier beside it, and no arrow?** The drawing can't say what's under a barrier, so it's taken for that end's arrow, and the ramp counts as closed and isn't listed. That's so even if the barrier was meant for a lane that runs past. Nobody is sent onto the ramp, and a driver who could reach it is listed as trapped. Nor is a ramp listed whose ends would disagree if the barriers were lifted, such as `>Xa` on both levels.
+- **Should a barrier say which way its lane runs?** Today it doesn't. So if staff bar both a ramp's own arrow and the square just before another lane's bend at that end, the bend is still taken for the ramp's arrow, and the ramp counts as open. A barrier on the arrow into a ramp always keeps drivers off it. A symbol for each direction would settle this and the last question, but staff would have more to learn.
 
 ## Rules that must always hold
 

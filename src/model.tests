@@ -48,12 +48,17 @@ fn Page.arrows_out(self, end: Spot) -> List<Step> {
   steps.filter(step => @at(after(end, step)) == arrow_for(step))
 }
 
-// Draws a ramp's end as i if it leads in, o if it leads out, x if it's barred, or else ?.
+// Draws a ramp's end as i if it leads in, o if it leads out, x if it's barred, m if it may be, or
+// else ?.
 fn Page.end_mark(self, end: Spot) -> Str {
+  has_barrier = steps.any(step => @at(after(end, step)) == 'X')
+  is_shared =
+    @arrows_out(end).any(out => @arrows_in(after(end, out)).any(step => step != back(out)))
   match (@arrows_in(end).size, @arrows_out(end).size) {
     (1..=4, 0) => "i"
+    (0, 1) if has_barrier and is_shared => "m"
     (0, 1) => "o"
-    (0, 0) if steps.any(step => @at(after(end, step)) == 'X') => "x"
+    (0, 0) if has_barrier => "x"
     else => "?"
   }
 }
@@ -68,6 +73,8 @@ pub fn Page.ramp_fault(self, end: Spot) -> Str? {
     "io" | "oi" | "ix" | "xi" | "ox" | "xo" | "xx" => none
     "ii" => "has arrows pointing into both ends"
     "oo" => "has arrows pointing away from both ends"
+    "mi" | "im" | "mo" | "om" | "mx" | "xm" | "mm" =>
+      "may be closed: one end has both a barrier and another lane's arrow beside it"
     else => "needs an arrow into one end, and just one away from the other"
   }
 }
@@ -76,7 +83,7 @@ fn Page.take_ramp(self, start: Spot) -> Driver? {
   others = @spots_of("{Char(@at(start))}").filter(spot => spot != start)
   [end] = others else return none
   if @level(start) == @level(end) { return none }
-  if not @arrows_out(start).is_empty() or not @arrows_in(end).is_empty() { return none }
+  if @end_mark(start) != "i" or @end_mark(end) != "o" { return none }
   [step] = @arrows_out(end) else return none
   Driver { spot: after(end, step), facing: step }
 }

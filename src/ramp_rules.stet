@@ -28,7 +28,21 @@ spec fn is_way_in(plan: Drawing, end: Place) -> Bool {
 
 spec fn is_way_out(plan: Drawing, end: Place) -> Bool {
   opaque
-  not has_arrow_in(plan, end) and count_arrows_out(plan, end) == 1
+  not has_arrow_in(plan, end) and count_arrows_out(plan, end) == 1 and not may_be_barred(plan, end)
+}
+
+// The end's only arrow may be a bend of another lane, with its own arrow under the barrier.
+spec fn may_be_barred(plan: Drawing, end: Place) -> Bool {
+  not has_arrow_in(plan, end)
+    and count_arrows_out(plan, end) == 1
+    and (any side: Direction { plan.beside(end, side) is :barrier })
+    and any side: Direction {
+      end.beside(side) is some(bend) and plan.at(bend) == :arrow(side) and any flank: Direction {
+        flank != side
+          and flank != opposite(side)
+          and plan.beside(bend, flank) == :arrow(opposite(flank))
+      }
+    }
 }
 
 // A barrier stands where the end's arrow could be, so the end may go either way.
@@ -80,8 +94,12 @@ spec fn is_true_fault(plan: Drawing, ends: [Place], fault: Fault) -> Bool {
     :both_lead_in => ends.size == 2 and every end in ends { is_way_in(plan, end) }
     :both_lead_out => ends.size == 2 and every end in ends { is_way_out(plan, end) }
     :unclear_end => any end in ends {
-      not (is_way_in(plan, end) or is_way_out(plan, end) or is_barred(plan, end))
+      not (is_way_in(plan, end)
+        or is_way_out(plan, end)
+        or is_barred(plan, end)
+        or may_be_barred(plan, end))
     }
+    :maybe_closed => any end in ends { may_be_barred(plan, end) }
   }
 }
 

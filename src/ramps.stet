@@ -3,7 +3,7 @@
 part ramp_rules, proofs/ramps
 
 import ./drawing { Drawing, on_same_level }
-import ./grid { Car, Direction, Place, opposite }
+import ./grid { Car, Direction, Place, opposite, turned }
 
 pub table Fault | message: Str {
   one_end       | "has no other end"
@@ -12,6 +12,7 @@ pub table Fault | message: Str {
   both_lead_in  | "has arrows pointing into both ends"
   both_lead_out | "has arrows pointing away from both ends"
   unclear_end   | "needs an arrow into one end, and just one away from the other"
+  maybe_closed  | "may be closed: one end has both a barrier and another lane's arrow beside it"
 }
 
 pub data Unmatched { name: Char, ends: List<Place>, fault: Fault }
@@ -19,7 +20,7 @@ pub data Unmatched { name: Char, ends: List<Place>, fault: Fault }
 // `landings` says where a car comes out, for each ramp end that it may drive into.
 pub data Ramps { landings: Map<Place, Car>, unmatched: List<Unmatched> }
 
-type End = leads_in | leads_out(landing: Car) | barred | unclear
+type End = leads_in | leads_out(landing: Car) | barred | maybe_barred | unclear
 type Verdict = open(start: Place, landing: Car) | closed | unmatched(Fault)
 
 fn way_out(plan: Drawing, end: Place, side: Direction) -> Car? {
@@ -27,10 +28,17 @@ fn way_out(plan: Drawing, end: Place, side: Direction) -> Car? {
   if plan.at(place) == :arrow(side) { Car { place, heading: side } } else { none }
 }
 
+// Whether another lane leads into this arrow from the side.
+fn is_joined(plan: Drawing, arrow: Car) -> Bool {
+  left = turned(arrow.heading, :left)
+  [left, opposite(left)].any(side => plan.beside(arrow.place, side) == :arrow(opposite(side)))
+}
+
 fn kind_of_end(plan: Drawing, end: Place) -> End {
   claim (result is :leads_in) == is_way_in(plan, end)
   claim (result is :leads_out(_)) == is_way_out(plan, end)
   claim (result is :barred) == is_barred(plan, end)
+  claim (result is :maybe_barred) == may_be_barred(plan, end)
   claim if result is :leads_out(landing) {
     every car: Car { comes_out_of(plan, end, car) == (car == landing) }
   }
@@ -41,7 +49,11 @@ fn kind_of_end(plan: Drawing, end: Place) -> End {
   match ways_out {
     [] if has_way_in => :leads_in
     [] if has_barrier => :barred
-    [landing] if not has_way_in => :leads_out(landing)
+    [landing] if not has_way_in => if has_barrier and is_joined(plan, landing) {
+      :maybe_barred
+    } else {
+      :leads_out(landing)
+    }
     else => :unclear
   }
 }
@@ -81,6 +93,7 @@ fn judge(plan: Drawing, ends: [Place]) -> Verdict {
     (:leads_in, :leads_in) => :unmatched(:both_lead_in)
     (:leads_out(_), :leads_out(_)) => :unmatched(:both_lead_out)
     (:unclear, _) | (_, :unclear) => :unmatched(:unclear_end)
+    (:maybe_barred, _) | (_, :maybe_barred) => :unmatched(:maybe_closed)
     (:barred, _) | (_, :barred) => :closed
   }
 }

@@ -42,6 +42,12 @@ test "a barrier at either end closes a ramp, which still matches" {
   expect faults_of(">a", "aX>").is_empty()
 }
 
+test "a ramp is in doubt only if one end has both a barrier and a shared arrow" {
+  expect faults_of(each(">a", "Xa"), ".aX\n>v") == [:maybe_closed]
+  expect ramps_of(">a", each(".a\n>v", ".aX\n.v", "a>>\nXXX")).landings.size == 1
+  expect ramps_of(">aX<", "a>").landings.size == 1
+}
+
 // A level with ramp a's end in the middle, and `own` on the first square of the ramp's lane.
 // Another lane goes `inward` to a square on the end's `side`, and goes `onward` from there.
 fn end_beside_lane(
