@@ -13,3 +13,11 @@ test "a fork without a +, and a lane that only runs past one, start from nowhere
 test "a lane may begin at a junction, a bend, a barrier or a ramp" {
   expect find(garage_of(["I>+>v", "..X.>O", "..>O.a>O"])).is_empty()
 }
+
+test "a + that's drawn beside its lane, and not in it, starts from nowhere" {
+  expect find(garage_of(["I>>>O", "..+", "..v"])) == [:loose_lane(Place { line: 3, column: 3 })]
+}
+
+test "a loop that forks off without a + starts from nowhere" {
+  expect find(garage_of(["I>>>O", "..v<", "..>^"])) == [:loose_lane(Place { line: 3, column: 3 })]
+}
