@@ -278,6 +278,26 @@ test "every section of the report agrees with a model driver" (seed: u64) {
   check_report(page, report_on(page))
 }
 
+test "with no barriers or ramps, all of the road is reached from an entrance or a listed gap" {
+  for seed in 0..300 {
+    for drawn in [random_page(u64(seed)), random_ramps(u64(seed))] {
+      page = Page {
+        lines: drawn.lines.map(line => line.replace("X", "+").replace("a", ".").replace("b", ".")),
+      }
+
+      report = report_on(page)
+      var starts = entering(page)
+      for line in lines_under(report, "Gaps in the drawing") {
+        (where_it_is, some(_)) = line.cut_text(": ") else continue
+        starts.append(steps.map(facing => Driver { spot: spots_in(where_it_is)[0], facing }))
+      }
+
+      reached = Set.of(page.explore(starts).keys().map(driver => driver.spot))
+      expect page.spots_of("^>v<+").filter(spot => not reached.has(spot)) == []
+    }
+  }
+}
+
 test "a plaza of junctions, which has ties from every side, agrees with the model" {
   page = Page { lines: ["Level 1", ".O.O.", "O+++O", "I+++.", "O+++O", ".O.O."] }
   check_report(page, report_on(page))
