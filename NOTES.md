@@ -30,6 +30,6 @@ SPEC.md is a short brief, so these were decided without the owner.
 - A sign that says "no way out" doesn't make the exit code 1 by itself.
 - An unmatched ramp is treated as closed. A ramp needs its own arrow at each end, so a `+` that touches one doesn't lead onto it.
 - A space that a lane points straight into can be reached but not left, since leaving would go against the arrow.
-- "Gaps in the drawing" lists a missing entrance or exit, and any lane that nothing leads into, unless it begins after a barrier or a ramp.
+- "Gaps in the drawing" lists a missing entrance or exit, and any lane, junction or loop that nothing leads into, unless it begins beside a barrier or after a ramp. Each is listed once, where it begins, and a loop at its first square on the page.
 - Control characters in a level's name are replaced in the report.
 - The file is UTF-8, with LF or CR LF. A tab or an unknown symbol in a row, a row before the first heading, or two levels with the same name (in any case) stops the run, and only the first such mistake is reported.

@@ -111,7 +111,7 @@ These are only tested, by examples and by comparing the printed report with an i
 
 - reading the drawing: which symbol is which, and which line and column it's in
 - putting the findings into words, such as that a left turn is printed as "turn left", and that each finding is printed with the right level, line and column
-- which lanes "Gaps in the drawing" lists as having nothing leading into them
+- which lanes and junctions "Gaps in the drawing" lists as having nothing leading into them
 - which turn a sign takes when two ways out are equally short
 - that the command finishes without a crash, even on damaged input and very large garages
 

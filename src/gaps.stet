@@ -1,5 +1,6 @@
 // Things that seem to have been left out of the drawing.
-import ./grid { Car, Direction, Place, opposite }
+import ./drawing { Drawing }
+import ./grid { Direction, Place, opposite }
 import ./roads { Garage }
 
 // A loose lane is most often a fork that was drawn without its +, and so would get no sign.
@@ -12,23 +13,48 @@ pub fn find(garage: Garage) -> List<Gap> {
   var gaps = List<Gap>()
   if garage.plan.places_of(:entrance).is_empty() { gaps.push(:no_entrance) }
   if garage.plan.places_of(:exit).is_empty() { gaps.push(:no_exit) }
-  for place, square in garage.plan.squares {
-    if square is :arrow(heading) and is_loose(garage, Car { place, heading }) {
-      gaps.push(:loose_lane(place))
-    }
-  }
-
+  for place in loose_lanes(garage) { gaps.push(:loose_lane(place)) }
   gaps
 }
 
-// A lane may begin after a barrier. One that begins at a bad ramp is reported with the ramp.
-fn is_loose(garage: Garage, car: Car) -> Bool {
-  if garage.plan.beside(car.place, opposite(car.heading)) is :ramp(_) { return false }
-  not Direction.all.any(side => side != car.heading and is_fed_from(garage, car, side))
+// Returns where each stretch of road begins that nothing leads into, in reading order. A loop has
+// no beginning, so it's given by its first square on the page.
+fn loose_lanes(garage: Garage) -> List<Place> {
+  road = garage.plan.squares.keys()
+    .filter(place => garage.plan.at(place) is :arrow(_) | :junction | :entrance)
+  var explained = Set<Place>()
+  _ = explore(garage, road.filter(place => may_begin_at(garage.plan, place)), edit explained)
+
+  // One that's found early may lie along a stretch that's found later, so go over them backwards.
+  var seen = copy explained
+  candidates = explore(garage, road, edit seen)
+  explore(garage, candidates.reversed(), edit explained).reversed()
 }
 
-fn is_fed_from(garage: Garage, car: Car, side: Direction) -> Bool {
-  neighbour = car.place.beside(side) else return false
-  garage.plan.at(neighbour) is :barrier
-    or garage.cars_at(neighbour).any(from => garage.drive(from, opposite(side)) == car)
+// A lane may begin after a barrier. One that begins at a bad ramp is reported with the ramp.
+fn may_begin_at(plan: Drawing, place: Place) -> Bool {
+  match plan.at(place) {
+    :arrow(pointing) => plan.beside(place, opposite(pointing)) is :ramp(_)
+      or Direction.all.any(side => side != pointing and plan.beside(place, side) is :barrier)
+    :junction => Direction.all.any(side => plan.beside(place, side) is :barrier | :ramp(_))
+    :entrance => true
+    :exit | :barrier | :ramp(_) | :space(_) | :wall => false
+  }
+}
+
+// Adds all that each start leads to, in turn, and returns the starts that hadn't been seen by then.
+fn explore(garage: Garage, starts: [Place], edit seen: Set<Place>) -> List<Place> {
+  var new_starts = List<Place>()
+  for start in starts {
+    if not seen.add(start) { continue }
+    new_starts.push(start)
+    var waiting = garage.cars_at(start)
+    while waiting.pop() is some(car) {
+      for next in garage.next_cars(car) {
+        if seen.add(next.place) { waiting.append(garage.cars_at(next.place)) }
+      }
+    }
+  }
+
+  new_starts
 }

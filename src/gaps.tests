@@ -21,3 +21,11 @@ test "a + that's drawn beside its lane, and not in it, starts from nowhere" {
 test "a loop that forks off without a + starts from nowhere" {
   expect find(garage_of(["I>>>O", "..v<", "..>^"])) == [:loose_lane(Place { line: 3, column: 3 })]
 }
+
+test "a loose stretch is listed once, where it begins, even if it runs up the page" {
+  expect find(garage_of(["I>>>O", "..^", "..++"])) == [:loose_lane(Place { line: 4, column: 3 })]
+}
+
+test "a junction or a loop that a barrier cuts off isn't a gap" {
+  expect find(garage_of(["I>+>O", "..X", each("..+<", "..v<"), "..v^", "..>^"])).is_empty()
+}

@@ -116,13 +116,27 @@ pub fn Page.go(self, driver: Driver, step: Step) -> Driver? {
   if is_open { Driver { spot, facing: step } } else { none }
 }
 
-// Whether nothing leads into the arrow here, and it begins after neither a barrier nor a ramp.
-pub fn Page.is_loose(self, spot: Spot) -> Bool {
-  arrow = pointing(@at(spot)) else return false
-  @at(after(spot, back(arrow))) is not 'a' | 'b' and steps.all(step => {
-    from = Driver { spot: after(spot, back(step)), facing: step }
-    step == back(arrow) or (@at(from.spot) != 'X' and @go(from, step)?.spot != spot)
+// Whether this is an entrance, or comes after a barrier or a ramp.
+fn Page.may_begin(self, spot: Spot) -> Bool {
+  here = @at(spot)
+  here == 'I' or steps.any(step => match @at(after(spot, back(step))) {
+    'X' => here != arrow_for(back(step))
+    'a' | 'b' => here == '+' or here == arrow_for(step)
+    else => false
   })
+}
+
+// A spot is loose if all that leads to it is its own loop, where it's first and no lane may begin.
+pub fn Page.loose_spots(self) -> List<Spot> {
+  road = @spots_of("^>v<+I")
+  leads_to = Map.of(road, spot => {
+    drivers = @explore(steps.map(facing => Driver { spot, facing }))
+    (spot, Set.of(drivers.keys().map(driver => driver.spot)))
+  })
+
+  road.filter(spot => road.filter(from => leads_to[from].has(spot)).all(from => {
+    leads_to[spot].has(from) and spot <= from and not @may_begin(from)
+  }))
 }
 
 // Returns all the drivers that these can become, with the fewest moves that it takes.

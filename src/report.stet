@@ -62,6 +62,8 @@ fn gap_line(plan: Drawing, gap: Gap) -> Text {
   match gap {
     :no_entrance => "There's no entrance (I)."
     :no_exit => "There's no exit (O)."
+    :loose_lane(place) if plan.at(place) is :junction =>
+      "{label(plan, place)}: nothing leads into this junction. Is the + out of its lane?"
     :loose_lane(place) => "{label(plan, place)}: nothing leads into this lane. Is a + missing?"
   }
 }

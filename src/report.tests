@@ -252,8 +252,14 @@ fn check_gaps(page: Page, report: Str) {
   var expected = List<Text>()
   if page.spots_of("I").is_empty() { expected.push("There's no entrance (I).") }
   if page.spots_of("O").is_empty() { expected.push("There's no exit (O).") }
-  for spot in page.spots_of("^>v<").filter(spot => page.is_loose(spot)) {
-    expected.push("{label_on(page, spot)}: nothing leads into this lane. Is a + missing?")
+  for spot in page.loose_spots() {
+    what = if page.at(spot) == '+' {
+      "junction. Is the + out of its lane?"
+    } else {
+      "lane. Is a + missing?"
+    }
+
+    expected.push("{label_on(page, spot)}: nothing leads into this {what}")
   }
 
   expect lines_under(report, "Gaps in the drawing").join("\n") == expected.join("\n")
