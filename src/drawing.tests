@@ -54,3 +54,8 @@ test "each mistake says where it is" {
   expect mistake_in("Level 1\nａ") == "line 2, column 1: unknown symbol U+FF41"
   expect mistake_in(concat(["Level 1\n", [u8(0xff)]])) == "line 2: this isn't UTF-8 text"
 }
+
+test "a level that's pasted in with CR line endings isn't read as one long name" {
+  expect mistake_in("Level 1\nI>O\nLevel 2\rI>X\r.P\r")
+    == "line 3: use an ordinary line break in place of U+000D"
+}
