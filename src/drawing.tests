@@ -59,3 +59,14 @@ test "a level that's pasted in with CR line endings isn't read as one long name"
   expect mistake_in("Level 1\nI>O\nLevel 2\rI>X\r.P\r")
     == "line 3: use an ordinary line break in place of U+000D"
 }
+
+test "whatever line break comes before a row, the row is read or the drawing is refused" {
+  line = each("Level 2", "Level 2 // roof", "// roof", "I>O", "I>O // roof", "")
+  line_break = each("\n", "\r\n", "\r", "\u{b}", "\u{c}", "\u{85}", "\u{2028}", "\u{2029}")
+  drawing = parse("Level 1\n{line}{line_break}P") catch _ {
+    expect not line_break.ends_with("\n")
+    return
+  }
+
+  expect drawing.places_of(:space(none)).size == 1
+}
