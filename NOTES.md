@@ -32,4 +32,4 @@ SPEC.md is a short brief, so these were decided without the owner.
 - A space that a lane points straight into can be reached but not left, since leaving would go against the arrow.
 - "Gaps in the drawing" lists a missing entrance or exit, and any lane, junction or loop that nothing leads into, unless it begins beside a barrier or after a ramp. Each is listed once, where it begins, and a loop at its first square on the page.
 - Control characters in a level's name are replaced in the report.
-- The file is UTF-8, with LF or CR LF. A tab or an unknown symbol in a row, a row before the first heading, or two levels with the same name (in any case) stops the run, and only the first such mistake is reported.
+- The file is UTF-8, with LF or CR LF. Any other line break within a line, a tab or an unknown symbol in a row, a row before the first heading, or two levels with the same name (in any case) stops the run, and only the first such mistake is reported.

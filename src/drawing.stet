@@ -59,6 +59,7 @@ pub fn Drawing.places_of(self, kind: Square) -> List<Place> {
 pub type Mistake =
   | no_levels
   | not_utf8(line: Int)
+  | odd_line_break(line: Int, Char)
   | bad_heading(line: Int)
   | repeated_level(line: Int)
   | outside_level(line: Int)
@@ -69,6 +70,8 @@ pub fn Mistake.message(self) -> Text {
   match self {
     :no_levels => "nothing is drawn. Begin each level with a heading, such as \"Level 1\""
     :not_utf8(line) => "line {line}: this isn't UTF-8 text"
+    :odd_line_break(line, symbol) =>
+      "line {line}: use an ordinary line break in place of {quoted(symbol)}"
     :bad_heading(line) => "line {line}: a heading is \"Level\", a blank and the level's name"
     :repeated_level(line) => "line {line}: an earlier level has the same name"
     :outside_level(line) => "line {line}: expected a heading, such as \"Level 1\""
@@ -109,6 +112,11 @@ fn is_ramp_name(symbol: Char) -> Bool {
   symbol is '0'..='9' or (unicode.is_lower(symbol) and unicode.char_width(symbol) == 1)
 }
 
+// An editor may show rows after one of these, which would be lost in a level's name or a comment.
+fn is_odd_line_break(symbol: Char) -> Bool {
+  symbol is '\r' | '\u{b}' | '\u{c}' | '\u{85}' | '\u{2028}' | '\u{2029}'
+}
+
 // Returns none if the line isn't a heading.
 fn level_name(text: Str, line: Int) -> Str? {
   heading = text.trim()
@@ -141,6 +149,10 @@ pub fn parse(input: [u8]) -> Drawing {
 
     line = index + 1
     whole_line = bytes.utf8() else fail Mistake.not_utf8(line)
+    if whole_line.trim().char_list().first_where(is_odd_line_break) is some(symbol) {
+      fail Mistake.odd_line_break(line, symbol)
+    }
+
     text = whole_line.cut_text("//").0.trim_end()
     if text.is_empty() { continue }
 

@@ -35,6 +35,10 @@ test "a file saved on Windows reads the same" {
   expect parse("\u{feff}Level 1\r\nI>O\r\n") == parse("Level 1\nI>O")
 }
 
+test "a page break may come before a heading" {
+  expect parse("Level 1\n\u{c}Level 2") == parse("Level 1\nLevel 2")
+}
+
 fn mistake_in(input: [u8]) -> Text {
   _ = parse(input) catch mistake { return mistake.message() }
   "no mistake"

@@ -177,9 +177,13 @@ test "--spaces says which side of each space is open" with scenarios {
 
 test "a level's name can't send codes to the terminal" with scenarios {
   with_tool(() => {
-    report = run_command("", input: "Level \u{1b}[2J\r1\nP").stdout
+    report = run_command("", input: "Level \u{1b}[2J\u{8}1\nP").stdout
     expect report.contains("1, line 2, column 1: not open to any lane\n")
-    expect not report.contains("\u{1b}") and not report.contains("\r")
+    expect not report.contains("\u{1b}") and not report.contains("\u{8}")
+    expect run_command("", input: "Level \u{1b}[2J\r1\nP") == CommandResult {
+      exit_code: 2,
+      stderr: "garage: line 1: use an ordinary line break in place of U+000D\n",
+    }
   })
 }
 
