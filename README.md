@@ -105,12 +105,12 @@ These are proved, for every drawing once it has been read. They're about the fin
 - **Spaces.** Every space is judged once, by the open side that "Drawing a garage" gives it. It's usable exactly when permitted moves lead to its lane from an entrance, and from it to an exit. Drawing barriers over lanes never changes which side is open.
 - **Signs.** Following the arrows and the exit signs from any usable space reaches an exit, so it never loops. There's a sign for every way into a junction, from a lane or a space, and for nothing else. It says "no way out" exactly when there's none, and otherwise the signs get the driver out in the fewest moves. A left or right turn is the driver's own.
 - **Traps.** A wrong turn, a dead end or an entrance with no way out is listed exactly when a driver could meet it, after coming in by an entrance or pulling out of a space that can be reached. If no trap is listed, an exit can be reached from anywhere that a driver can get to before parking.
-- **The exit code.** A write that fails gives 3. Otherwise the report is printed, and the code is 0 if it lists no gap, unmatched ramp, trap or unusable space, and 1 if it lists any. So a garage that gets 0 has an entrance, every ramp matches, every space is usable and nobody who drives in is trapped. A drawing with a mistake in it gives 2.
+- **The exit code.** Once the command line is accepted, the drawing is checked or the code is 2. A write that fails, other than to a closed pipe, gives 3. Otherwise the report is printed, and the code is 0 if it lists no gap, unmatched ramp, trap or unusable space, and 1 if it lists any. So a garage that gets 0 has an entrance, every ramp matches, every space is usable and nobody who drives in is trapped. A drawing with a mistake in it gives 2.
 
 These are only tested, by examples and by comparing the printed report with an independent model on random garages:
 
-- reading the drawing: which symbol is which, and which line and column it's in
-- putting the findings into words, such as that a left turn is printed as "turn left", and that each finding is printed with the right level, line and column
+- reading the drawing: which symbol is which, which line and column it's in, that no row is lost, and which drawings are refused
+- putting the findings into words, such as that a left turn is printed as "turn left", and that each finding and sign is printed, with the right level, line and column
 - which lanes and junctions "Gaps in the drawing" lists as having nothing leading into them
 - which turn a sign takes when two ways out are equally short
 - that the command finishes without a crash, even on damaged input and very large garages

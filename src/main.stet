@@ -43,6 +43,9 @@ fn main() -> u8 {
 
   claim if drawing.parse failed _ { result == 2 }
 
+  // Once the command line is accepted, nothing passes for a result unless it was surveyed.
+  claim cli.read failed _ or result == 2 or survey.of called
+
   // Unless output is lost, the survey's report is printed, and the code says if it's all clear.
   claim (result == 3) == io.with_stdout failed _
   claim every survey.of(surveyed) returned findings {
