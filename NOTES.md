@@ -7,6 +7,7 @@ SPEC.md is a short brief, so these were decided without the owner.
 - **Are there two-way lanes or ramps?** The spec speaks only of one-way arrows, so there are none. Draw two one-way lanes or ramps.
 - **Which way may a driver cross between junctions that touch, if no lane runs straight through them?** Either way, as at a gap between two lanes that lie side by side. If the link is really one-way, a sign could point the wrong way along it. The alternative is to list each such link as a gap, so that staff have to draw its arrow.
 - **Which lane does a space open onto, if several touch it?** It follows its row. If the row doesn't settle it, the space isn't counted as usable, and staff are asked to say which side is open. A guess could send a driver over a kerb.
+- **Should an `X` close a space too?** It doesn't: it's always a closed piece of lane, and `#` closes a space. So the spaces beside an `X` in a row, as in `PXP`, may be listed as unclear. And a lane that's closed with `#` is gone, so its spaces may turn to another lane that they touch.
 - **May a driver turn round?** No, neither at a junction nor by pulling into a space, which may be taken.
 - **Is a section that's closed on purpose a problem?** The drawing can't say what was meant, so its spaces are listed like any others that can't be reached, and the exit code is 1.
 - **Does a ramp match if one end has a barrier beside it, and no arrow?** The drawing can't say what's under a barrier, so it's taken for that end's arrow, and the ramp counts as closed and isn't listed. That's so even if the barrier was meant for a lane that runs past. Nobody is sent onto the ramp, and a driver who could reach it is listed as trapped. Nor is a ramp listed whose ends would disagree if the barriers were lifted, such as `>Xa` on both levels.

@@ -15,10 +15,11 @@ import ./survey
 //   > < ^ v   one-way lane       +         junction
 //   I         entrance           O         exit
 //   P         parking space      N E S W   space that's open on that side
-//   X         barrier            # .       wall, or nothing
-//   a-z 0-9   end of a ramp, matched by the same symbol on another level
+//   X         barrier in a lane  # .       wall, closed space, or nothing
+//   a-z 0-9   end of a ramp (not v), matched by the same symbol on another level
 //
-// Exits with 0 if all is well, 1 if it lists problems, or 2 if the drawing can't be read.
+// Exits with 0 if all is well, 1 if it lists problems, 2 if the drawing can't be read,
+// or 3 if the report can't be written.
 data Options {
   file: cli.FileOrDash?,  // the drawing, or standard input if it's left out
   spaces: Bool,           // also list every space, with the side that opens onto its lane

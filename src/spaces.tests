@@ -54,6 +54,6 @@ test "a space that faces a barrier doesn't turn to another lane" {
   expect openings_of(["X", "P", "<"])[1] == "?"
 }
 
-test "a barrier that's drawn over a space leaves its neighbours alone" {
+test "a barrier in the middle of a long row of spaces leaves its neighbours alone" {
   expect openings_of([">>>>>", "PPXPP", "PPPPP", "<<<<<"]) == [">>>>>", "NNXNN", "SSSSS", "<<<<<"]
 }
