@@ -233,3 +233,83 @@ test "no sign points to a closed ramp, though another lane bends away beside its
     expect problems_in(result.stdout) == ["Unmatched ramps", "Traps"] and result.exit_code == 1
   })
 }
+
+test "a second barrier, on the lane that bends away, doesn't reopen a ramp" with scenarios {
+  before_bend = each(">", "X")
+  input = """
+    Level 1
+    .PP
+    I>>+>a
+    ...v
+    ...v
+    ...v
+    ...O
+    Level 2
+    ....aX>O
+    I>+{before_bend}v
+    ..O.O
+    """
+  with_tool(() => {
+    expect run_command("", input: input) == CommandResult {
+      exit_code: 1,
+      stdout: """
+        2 levels, 2 spaces, 2 usable.
+
+        Unmatched ramps
+          Level 1, line 3, column 6: ramp a may be closed: one end has both a barrier and another lane's arrow beside it
+          Level 2, line 9, column 5: ramp a may be closed: one end has both a barrier and another lane's arrow beside it
+
+        Traps
+          Level 1, line 3, column 4: no way out after going east from here
+          Level 1, line 3, column 5: dead end at ramp a, which is closed or unmatched
+
+        Exit signs
+          Level 1, line 3, column 4
+            from the west: turn right
+          Level 2, line 10, column 3
+            from the west: turn right
+
+        """,
+    }
+  })
+}
+
+test "a ramp may be closed if a barrier is to the left of its only arrow" with scenarios {
+  input = """
+    Level G
+    .I
+    O+
+    .X
+    b>O
+    X
+    v
+    O
+    Level 1
+    .PPP
+    I>>>b
+    """
+  with_tool(() => {
+    expect run_command("", input: input) == CommandResult {
+      exit_code: 1,
+      stdout: """
+        2 levels, 3 spaces, 0 usable.
+
+        Unmatched ramps
+          Level G, line 5, column 1: ramp b may be closed: one end has both a barrier and another lane's arrow beside it
+          Level 1, line 11, column 5: ramp b may be closed: one end has both a barrier and another lane's arrow beside it
+
+        Traps
+          Level 1, line 11, column 1: this entrance leads to no exit
+          Level 1, line 11, column 4: dead end at ramp b, which is closed or unmatched
+
+        Spaces that can't be used
+          Level 1, line 10, columns 2-4: can be reached, but not left
+
+        Exit signs
+          Level G, line 3, column 2
+            from the north: turn right
+
+        """,
+    }
+  })
+}
