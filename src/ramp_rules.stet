@@ -53,6 +53,13 @@ spec fn is_barred(plan: Drawing, end: Place) -> Bool {
     and any side: Direction { plan.beside(end, side) is :barrier }
 }
 
+spec fn is_unclear(plan: Drawing, end: Place) -> Bool {
+  not (is_way_in(plan, end)
+    or is_way_out(plan, end)
+    or is_barred(plan, end)
+    or may_be_barred(plan, end))
+}
+
 // The ends agree that the ramp goes from `start` to `end`, though it may be closed.
 spec fn ends_agree(plan: Drawing, start: Place, end: Place) -> Bool {
   not on_same_level(plan, start, end)
@@ -93,12 +100,7 @@ spec fn is_true_fault(plan: Drawing, ends: [Place], fault: Fault) -> Bool {
     :same_level => ends.size == 2 and on_same_level(plan, ends[0], ends[1])
     :both_lead_in => ends.size == 2 and every end in ends { is_way_in(plan, end) }
     :both_lead_out => ends.size == 2 and every end in ends { is_way_out(plan, end) }
-    :unclear_end => any end in ends {
-      not (is_way_in(plan, end)
-        or is_way_out(plan, end)
-        or is_barred(plan, end)
-        or may_be_barred(plan, end))
-    }
+    :unclear_end => any end in ends { is_unclear(plan, end) }
     :maybe_closed => any end in ends { may_be_barred(plan, end) }
   }
 }
@@ -136,5 +138,20 @@ pub spec fn lists_odd_ramps(plan: Drawing, unmatched: [Unmatched]) -> Bool {
     if plan.at(place) is :ramp(name) {
       is_listed(unmatched, name) or any other: Place { is_pair(plan, name, place, other) }
     }
+  }
+}
+
+// The ramp is listed as having an unclear end, and for no other reason.
+spec fn is_only_unclear(unmatched: [Unmatched], name: Char) -> Bool {
+  is_listed(unmatched, name) and every ramp in unmatched {
+    if ramp.name == name { ramp.fault is :unclear_end }
+  }
+}
+
+// The drawings are the same, but for any number of barriers on anything other than a ramp's end.
+spec fn adds_barriers(before: Drawing, after: Drawing) -> Bool {
+  after.levels == before.levels and every place: Place {
+    after.at(place) == before.at(place)
+      or (after.at(place) is :barrier and before.at(place) is not :ramp(_))
   }
 }

@@ -186,3 +186,23 @@ pub fn pair_up(plan: Drawing) -> Ramps {
 
   ramps
 }
+
+// More barriers never open a ramp that was closed or may have been, nor move where one lands. They
+// can only settle an end whose arrows were unclear, by covering all but those that agree.
+pub proof fn barriers_reopen_no_ramp(before: Drawing, after: Drawing, start: Place, landing: Car) {
+  require adds_barriers(before, after)
+
+  claim if pair_up(after).landings.get(start) == landing {
+    pair_up(before).landings.get(start) == landing
+      or (before.at(start) is :ramp(name) and is_only_unclear(pair_up(before).unmatched, name))
+  }
+
+  :ramp(drawn) = after.at(start) else return
+  prove every end: Place {
+    if is_pair(after, drawn, start, end) and leads_to(after, start, end, landing) {
+      is_open(before, start, landing) or has_only_unclear_end(before, drawn)
+    }
+  } by {
+    was_open_or_unclear(before, after, drawn, start, end, landing)
+  }
+}
