@@ -11,7 +11,6 @@ SPEC.md is a short brief, so these were decided without the owner.
 - **May a driver turn round?** No, neither at a junction nor by pulling into a space, which may be taken.
 - **Is a section that's closed on purpose a problem?** The drawing can't say what was meant, so its spaces are listed like any others that can't be reached, and the exit code is 1.
 - **Does a ramp match if one end has a barrier beside it, and no arrow?** The drawing can't say what's under a barrier, so it's taken for that end's arrow, and the ramp counts as closed and isn't listed. That's so even if the barrier was meant for a lane that runs past. Nobody is sent onto the ramp, and a driver who could reach it is listed as trapped. Nor is a ramp listed whose ends would disagree if the barriers were lifted, such as `>Xa` on both levels.
-- **Should a barrier say which way its lane runs?** Today it doesn't. So if staff bar both a ramp's own arrow and the square just before another lane's bend at that end, the bend is still taken for the ramp's arrow, and the ramp counts as open. A barrier on the arrow into a ramp always keeps drivers off it. A symbol for each direction would settle this and the last question, but staff would have more to learn.
 
 ## Rules that must always hold
 
@@ -19,10 +18,11 @@ SPEC.md is a short brief, so these were decided without the owner.
 2. I'm never sent against an arrow, back along a lane that runs straight through junctions, through a barrier or a wall, or into a U-turn.
 3. A space is called usable exactly when I can drive to it from an entrance, and from it to an exit.
 4. Whichever way I come into a junction, there's a sign for me, and its left and right are mine. It says "no way out" only if there's none.
-5. Every ramp that doesn't match is reported, and I'm never sent onto one. One that matches isn't reported, and is open unless it's barred.
+5. Every ramp that doesn't match, or may be closed, is listed, and no sign sends me onto a ramp that's listed. Any other ramp isn't listed, and is open unless it's barred.
 6. Wherever I could drive into a part of the garage that has no way out, the report says so. Every trap that it lists is real.
 7. Closing a lane with a barrier never turns a space round to face another lane.
 8. A drawing gets exit code 0 only if its whole report was written, and lists no problem.
+9. Putting more barriers on lanes never opens a ramp that was closed, or was listed as "may be closed".
 
 ## Other rules
 

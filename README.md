@@ -93,7 +93,8 @@ Begin each level with a line such as `Level 1` or `Level Roof`. Text after `//` 
 - **Junctions.** A `+` leads to the arrows that point straight away from it, and to any exit or junction that it touches, but never back the way the driver came.
 - **Junctions that touch.** A straight row of them is one-way if a lane comes in at one end, by an arrow or an entrance, and goes on at the other, by an arrow or an exit, as in `>++>`. A barrier at an end counts as part of such a lane, so `>++X` is one-way too, and nobody drives along `X++X`. Any other row can be crossed in both directions, so if that's wrong, put an arrow between its junctions.
 - **Entrances** lead to the arrows that point straight away from them, and to junctions.
-- **Ramps** are one-way. Draw the same letter or digit on two levels, with an arrow pointing into one end and an arrow pointing away from the other, as in `>a` and `a>`. To close one, put a barrier on either arrow. If an end has a barrier beside it, and another lane leads into its only arrow, there's no telling which of the two is the ramp's. Then it's listed and nobody is sent onto it, so draw that end a square further from the other lane. Letters such as `é` and `λ` will do if you run out.
+- **Ramps** are one-way. Draw the same letter or digit on two levels, with an arrow pointing into one end and an arrow pointing away from the other, as in `>a` and `a>`. To close one, put a barrier on either arrow. Letters such as `é` and `λ` will do if you run out.
+- **Ramps that may be closed.** Take an end that has a barrier beside it, no arrow pointing into it, and just one arrow pointing away. If the square to that arrow's left or right is an arrow pointing into it, or a barrier, it may be another lane's bend, with the ramp's own arrow under the barrier beside the end. So nobody is sent onto the ramp, and it's listed as "may be closed", unless it's listed for not having two ends on different levels, or for an unclear end. This can list a ramp that's really open. If it does, draw that end a square further from the other lane or the barriers. It never applies to an end with no barrier beside it, so closing one of two ramps that lie side by side leaves the other open.
 - **Spaces.** A `P` opens onto the lane that it touches. If it touches several, as at the end of a row, it opens the same way as a space next to it whose side is plain. If that doesn't settle it, the space is listed as unclear, and you can draw `N`, `E`, `S` or `W` in its place.
 
 ## What's proved, and what's tested
@@ -101,7 +102,7 @@ Begin each level with a line such as `Level 1` or `Level Roof`. Text after `//` 
 These are proved, for every drawing once it has been read. They're about the findings that the report is written from, and take for granted that the command finishes without a crash.
 
 - **Moves.** The moves that are worked out are exactly those that "Drawing a garage" permits. None goes against an arrow or a one-way row of junctions, turns round at a junction, passes through a barrier, a wall or a space, or joins a junction to a lane that only runs past it. Only a ramp leads to another level.
-- **Ramps.** A ramp is listed exactly when it doesn't have two ends, has both on one level, or has arrows that disagree, are unclear or may be another lane's, as described above. It's listed with all its ends and a reason that's true, and nobody is sent onto it. Any other ramp leads to its own other end, unless a barrier stands in place of an end's arrow.
+- **Ramps.** A ramp is listed exactly when it doesn't have two ends, has both on one level, or has arrows that disagree, are unclear or may be another lane's, as described above. It's listed with all its ends and a reason that's true, and nobody is sent onto it. Any other ramp leads to its own other end, unless a barrier stands in place of an end's arrow. Putting more barriers on lanes never opens a ramp that was closed, or was listed as "may be closed".
 - **Spaces.** Every space is judged once, by the open side that "Drawing a garage" gives it. It's usable exactly when permitted moves lead to its lane from an entrance, and from it to an exit. Drawing barriers over lanes never changes which side is open.
 - **Signs.** Following the arrows and the exit signs from any usable space reaches an exit, so it never loops. There's a sign for every way into a junction, from a lane or a space, and for nothing else. It says "no way out" exactly when there's none, and otherwise the signs get the driver out in the fewest moves. A left or right turn is the driver's own.
 - **Traps.** A wrong turn, a dead end or an entrance with no way out is listed exactly when a driver could meet it, after coming in by an entrance or pulling out of a space that can be reached. If no trap is listed, an exit can be reached from anywhere that a driver can get to before parking.

@@ -313,3 +313,17 @@ test "a ramp may be closed if a barrier is to the left of its only arrow" with s
     }
   })
 }
+
+test "closing one of two ramps that lie side by side leaves the other open" with scenarios {
+  with_tool(() => {
+    expect run_command("", input: "Level G\n.PP\nI>>>a\nO<<<b\nLevel 1\na>>>>O\nbX.PP\n")
+      == CommandResult { stdout: "2 levels, 4 spaces, 4 usable.\n" }
+  })
+}
+
+test "a barrier behind the end where a ramp lands leaves it open" with scenarios {
+  with_tool(() => {
+    expect run_command("", input: "Level G\nI>>a\nLevel 1\n..PP\nXa>>O\n..PP\n")
+      == CommandResult { stdout: "2 levels, 4 spaces, 4 usable.\n" }
+  })
+}

@@ -52,11 +52,13 @@ fn Page.arrows_out(self, end: Spot) -> List<Step> {
 // else ?.
 fn Page.end_mark(self, end: Spot) -> Str {
   has_barrier = steps.any(step => @at(after(end, step)) == 'X')
-  is_shared =
-    @arrows_out(end).any(out => @arrows_in(after(end, out)).any(step => step != back(out)))
+  may_be_shared = @arrows_out(end).any(out => [to_left(out), back(to_left(out))].any(side => {
+    [arrow_for(back(side)), 'X'].has(@at(after(after(end, out), side)))
+  }))
+
   match (@arrows_in(end).size, @arrows_out(end).size) {
     (1..=4, 0) => "i"
-    (0, 1) if has_barrier and is_shared => "m"
+    (0, 1) if has_barrier and may_be_shared => "m"
     (0, 1) => "o"
     (0, 0) if has_barrier => "x"
     else => "?"

@@ -31,7 +31,8 @@ spec fn is_way_out(plan: Drawing, end: Place) -> Bool {
   not has_arrow_in(plan, end) and count_arrows_out(plan, end) == 1 and not may_be_barred(plan, end)
 }
 
-// The end's only arrow may be a bend of another lane, with its own arrow under the barrier.
+// The end's only arrow may be a bend of another lane, with its own arrow under the barrier. That
+// lane may be barred too, just before the bend.
 spec fn may_be_barred(plan: Drawing, end: Place) -> Bool {
   not has_arrow_in(plan, end)
     and count_arrows_out(plan, end) == 1
@@ -40,7 +41,8 @@ spec fn may_be_barred(plan: Drawing, end: Place) -> Bool {
       end.beside(side) is some(bend) and plan.at(bend) == :arrow(side) and any flank: Direction {
         flank != side
           and flank != opposite(side)
-          and plan.beside(bend, flank) == :arrow(opposite(flank))
+          and (plan.beside(bend, flank) == :arrow(opposite(flank))
+            or plan.beside(bend, flank) is :barrier)
       }
     }
 }
@@ -101,7 +103,10 @@ spec fn is_true_fault(plan: Drawing, ends: [Place], fault: Fault) -> Bool {
     :both_lead_in => ends.size == 2 and every end in ends { is_way_in(plan, end) }
     :both_lead_out => ends.size == 2 and every end in ends { is_way_out(plan, end) }
     :unclear_end => any end in ends { is_unclear(plan, end) }
-    :maybe_closed => any end in ends { may_be_barred(plan, end) }
+    :maybe_closed => ends.size == 2
+      and not on_same_level(plan, ends[0], ends[1])
+      and (every end in ends { not is_unclear(plan, end) })
+      and any end in ends { may_be_barred(plan, end) }
   }
 }
 

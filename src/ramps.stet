@@ -28,10 +28,13 @@ fn way_out(plan: Drawing, end: Place, side: Direction) -> Car? {
   if plan.at(place) == :arrow(side) { Car { place, heading: side } } else { none }
 }
 
-// Whether another lane leads into this arrow from the side.
-fn is_joined(plan: Drawing, arrow: Car) -> Bool {
+// Whether another lane leads into this arrow from the side, or may do so under a barrier.
+fn may_be_joined(plan: Drawing, arrow: Car) -> Bool {
   left = turned(arrow.heading, :left)
-  [left, opposite(left)].any(side => plan.beside(arrow.place, side) == :arrow(opposite(side)))
+  [left, opposite(left)].any(side => {
+    flank = plan.beside(arrow.place, side)
+    flank == :arrow(opposite(side)) or flank is :barrier
+  })
 }
 
 fn kind_of_end(plan: Drawing, end: Place) -> End {
@@ -49,7 +52,7 @@ fn kind_of_end(plan: Drawing, end: Place) -> End {
   match ways_out {
     [] if has_way_in => :leads_in
     [] if has_barrier => :barred
-    [landing] if not has_way_in => if has_barrier and is_joined(plan, landing) {
+    [landing] if not has_way_in => if has_barrier and may_be_joined(plan, landing) {
       :maybe_barred
     } else {
       :leads_out(landing)

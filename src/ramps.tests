@@ -44,8 +44,22 @@ test "a barrier at either end closes a ramp, which still matches" {
 
 test "a ramp is in doubt only if one end has both a barrier and a shared arrow" {
   expect faults_of(each(">a", "Xa"), ".aX\n>v") == [:maybe_closed]
-  expect ramps_of(">a", each(".a\n>v", ".aX\n.v", "a>>\nXXX")).landings.size == 1
+  expect ramps_of(">a", each(".a\n>v", ".aX\n.v")).landings.size == 1
   expect ramps_of(">aX<", "a>").landings.size == 1
+}
+
+test "an arrow may be shared if a barrier is to its left or right, but not if one is ahead" {
+  expect faults_of(each(">a", "Xa", "a>"), each(".aX\nXv", "Xa\n.vX", "a>>\nXXX"))
+    == [:maybe_closed]
+  expect ramps_of(">a", each(".a\nXvX", "Xa>X")).landings.size == 1
+}
+
+test "the reasons that come before a ramp's being in doubt" {
+  in_doubt = each(".aX\n>v", ".aX\nXv")
+  expect faults_of("", in_doubt) == [:one_end]
+  expect faults_of(">a >a", in_doubt) == [:too_many_ends]
+  expect faults_of("", ">a\n\n{in_doubt}") == [:same_level]
+  expect faults_of(each("a", ">a>"), in_doubt) == [:unclear_end]
 }
 
 // A level with ramp a's end in the middle, and `own` on the first square of the ramp's lane.
