@@ -2,15 +2,7 @@
 
 ## Open questions about the spec
 
-SPEC.md is a short brief, so these were decided without the owner.
-
-- **Are there two-way lanes or ramps?** The spec speaks only of one-way arrows, so there are none. Draw two one-way lanes or ramps.
-- **Which way may a driver cross between junctions that touch, if no lane runs straight through them?** Either way, as at a gap between two lanes that lie side by side. If the link is really one-way, a sign could point the wrong way along it. The alternative is to list each such link as a gap, so that staff have to draw its arrow.
-- **Which lane does a space open onto, if several touch it?** It follows its row. If the row doesn't settle it, the space isn't counted as usable, and staff are asked to say which side is open. A guess could send a driver over a kerb.
-- **Should an `X` close a space too?** It doesn't: it's always a closed piece of lane, and `#` closes a space. So the spaces beside an `X` in a row, as in `PXP`, may be listed as unclear. And a lane that's closed with `#` is gone, so its spaces may turn to another lane that they touch.
-- **May a driver turn round?** No, neither at a junction nor by pulling into a space, which may be taken.
-- **Is a section that's closed on purpose a problem?** The drawing can't say what was meant, so its spaces are listed like any others that can't be reached, and the exit code is 1.
-- **Does a ramp match if one end has a barrier beside it, and no arrow?** The drawing can't say what's under a barrier, so it's taken for that end's arrow, and the ramp counts as closed and isn't listed. That's so even if the barrier was meant for a lane that runs past. Nobody is sent onto the ramp, and a driver who could reach it is listed as trapped. Nor is a ramp listed whose ends would disagree if the barriers were lifted, such as `>Xa` on both levels.
+None.
 
 ## Rules that must always hold
 
@@ -26,10 +18,22 @@ SPEC.md is a short brief, so these were decided without the owner.
 
 ## Other rules
 
+The owner has settled these:
+
+- There are no two-way lanes or ramps, and no U-turns, whether at a junction or by pulling into a space. `X` is the only symbol for a barrier, and has no direction.
+- Junctions that touch, with no lane straight through them, can be crossed either way.
+- A space that touches several lanes follows its row, or is unclear.
+- `X` is always a closed piece of lane, and `#` closes a space.
+- A ramp's end with a barrier beside it and no arrow counts as closed, even if the barrier was meant for another lane or hides a mistake.
+- A section that's closed on purpose is listed like any other, with exit code 1.
+
+The rest:
+
 - Of equally short ways out, a sign prefers straight on, then left, then right. Each square is one move, and so is a whole ramp.
 - A junction gets its signs even if nobody can reach it, since cars may already be parked behind a barrier. Traps are listed only where a driver who came in by an entrance could meet them.
 - A sign that says "no way out" doesn't make the exit code 1 by itself.
-- An unmatched ramp is treated as closed. A ramp needs its own arrow at each end, so a `+` that touches one doesn't lead onto it.
+- A ramp needs its own arrow at each end, so a `+` that touches one doesn't lead onto it.
+- A ramp is listed for one reason. An end that may be closed doesn't count as leading out, so "may be closed" is the reason even if the other end's arrow points away too.
 - A space that a lane points straight into can be reached but not left, since leaving would go against the arrow.
 - "Gaps in the drawing" lists a missing entrance or exit, and any lane, junction or loop that nothing leads into, unless it begins beside a barrier or after a ramp. Each is listed once, where it begins, and a loop at its first square on the page.
 - Control characters in a level's name are replaced in the report.

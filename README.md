@@ -85,17 +85,31 @@ Begin each level with a line such as `Level 1` or `Level Roof`. Text after `//` 
 | `I` `O` | entrance (in) and exit (out) |
 | `P` | parking space |
 | `N` `E` `S` `W` | parking space that's open on its north, east, south or west side |
-| `X` | barrier across a lane |
+| `X` | barrier: a closed piece of lane |
 | any other small letter, or a digit | one end of a ramp |
 | `#`, `.` or a blank | wall, pillar, closed space, or nothing |
 
-- **Lanes.** An arrow leads to the square that it points at, unless that's an arrow pointing straight back. Lanes can bend and merge, but they fork only at a `+`.
-- **Junctions.** A `+` leads to the arrows that point straight away from it, and to any exit or junction that it touches, but never back the way the driver came.
+- **Lanes.** An arrow leads to the square that it points at, unless that's an arrow pointing straight back. Lanes can bend and merge, but they fork only at a `+`. There are no two-way lanes or ramps, so draw two one-way ones.
+- **Junctions.** A `+` leads to the arrows that point straight away from it, and to any exit or junction that it touches, but never back the way the driver came. There are no U-turns, here or by pulling into a space, which may be taken.
 - **Junctions that touch.** A straight row of them is one-way if a lane comes in at one end, by an arrow or an entrance, and goes on at the other, by an arrow or an exit, as in `>++>`. A barrier at an end counts as part of such a lane, so `>++X` is one-way too, and nobody drives along `X++X`. Any other row can be crossed in both directions, so if that's wrong, put an arrow between its junctions.
 - **Entrances** lead to the arrows that point straight away from them, and to junctions.
 - **Ramps** are one-way. Draw the same letter or digit on two levels, with an arrow pointing into one end and an arrow pointing away from the other, as in `>a` and `a>`. To close one, put a barrier on either arrow. Letters such as `é` and `λ` will do if you run out.
 - **Ramps that may be closed.** Take an end that has a barrier beside it, no arrow pointing into it, and just one arrow pointing away. If the square to that arrow's left or right is an arrow pointing into it, or a barrier, it may be another lane's bend, with the ramp's own arrow under the barrier beside the end. So nobody is sent onto the ramp, and it's listed as "may be closed", unless it's listed for not having two ends on different levels, or for an unclear end. This can list a ramp that's really open. If it does, draw that end a square further from the other lane or the barriers. It never applies to an end with no barrier beside it, so closing one of two ramps that lie side by side leaves the other open.
 - **Spaces.** A `P` opens onto the lane that it touches. If it touches several, as at the end of a row, it opens the same way as a space next to it whose side is plain. If that doesn't settle it, the space is listed as unclear, and you can draw `N`, `E`, `S` or `W` in its place.
+
+## Closing part of a garage
+
+**Check the drawing before you add barriers,** and again afterwards. `X` is the only symbol for a barrier, and it doesn't say what's under it or which way that ran. So it can hide a mistake:
+
+- **In a ramp.** An end with a barrier beside it and no arrow counts as closed, even if the barrier was meant for a lane that runs past. So `>>a` on both levels is listed, but `>Xa` on both isn't. And a barrier on the extra arrow of an unclear end can open the ramp: `>a>` is listed, but `Xa>` is a way off it.
+- **A lane that nothing leads into** isn't listed as a gap if it begins beside a barrier.
+
+**Close a lane with `X`, and a space with `#`.** The checker can't tell if they're swapped:
+
+- An `X` on a space is taken for a lane. The spaces beside it, as in `PXP`, may be listed as unclear or blocked though they're usable, and like any barrier it can hide a mistake.
+- A `#` on a lane rubs the lane out. Its spaces may turn to another lane that they touch and be called usable, a one-way row of junctions may become two-way, and another lane's bend may be taken for a closed ramp's arrow. Signs can then point the wrong way, with no problem listed.
+
+**A section that's closed on purpose is still listed,** since the drawing can't say what was meant. Its spaces are listed like any others that can't be used, and the exit code is 1.
 
 ## What's proved, and what's tested
 

@@ -29,3 +29,7 @@ test "a loose stretch is listed once, where it begins, even if it runs up the pa
 test "a junction or a loop that a barrier cuts off isn't a gap" {
   expect find(garage_of(["I>+>O", "..X", each("..+<", "..v<"), "..v^", "..>^"])).is_empty()
 }
+
+test "a barrier hides a lane that nothing leads into" {
+  expect find(garage_of(["I>X>O", "..v", "..O"])).is_empty()
+}

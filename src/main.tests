@@ -327,3 +327,58 @@ test "a barrier behind the end where a ramp lands leaves it open" with scenarios
       == CommandResult { stdout: "2 levels, 4 spaces, 4 usable.\n" }
   })
 }
+
+test "barriers hide that both ends of a ramp lead in" with scenarios {
+  input = """
+    Level 1
+    I>+Xa
+    ..O
+    Level 2
+    I>+Xa
+    ..O
+    """
+  with_tool(() => {
+    expect run_command("", input: input) == CommandResult {
+      stdout: """
+        2 levels, 0 spaces, 0 usable.
+
+        Exit signs
+          Level 1, line 2, column 3
+            from the west: turn right
+          Level 2, line 5, column 3
+            from the west: turn right
+
+        """,
+    }
+  })
+}
+
+test "# closes a space, and junctions with no lane through them are two-way" with scenarios {
+  input = """
+    Level 1
+    .P#P#P
+    I>+>>>O
+    O<+<<<I
+    """
+  with_tool(() => {
+    expect run_command("--spaces", input: input) == CommandResult {
+      stdout: """
+        1 level, 3 spaces, 3 usable.
+
+        Exit signs
+          Level 1, line 3, column 3
+            from the south: turn right
+            from the west: turn right
+          Level 1, line 4, column 3
+            from the north: turn right
+            from the east: straight on
+
+        All spaces
+          Level 1, line 2, column 2: open to the south; usable
+          Level 1, line 2, column 4: open to the south; usable
+          Level 1, line 2, column 6: open to the south; usable
+
+        """,
+    }
+  })
+}

@@ -42,6 +42,15 @@ test "a barrier at either end closes a ramp, which still matches" {
   expect faults_of(">a", "aX>").is_empty()
 }
 
+test "a barrier on the extra arrow of an unclear end opens the ramp" {
+  expect faults_of(">a", ">a>") == [:unclear_end]
+  expect ramps_of(">a", "Xa>").landings.size == 1
+}
+
+test "a wall in place of a barrier leaves another lane's bend to be taken for the ramp's arrow" {
+  expect ramps_of(">a", ".a#\n>v").landings.size == 1
+}
+
 test "a ramp is in doubt only if one end has both a barrier and a shared arrow" {
   expect faults_of(each(">a", "Xa"), ".aX\n>v") == [:maybe_closed]
   expect ramps_of(">a", each(".a\n>v", ".aX\n.v")).landings.size == 1

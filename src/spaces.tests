@@ -57,3 +57,10 @@ test "a space that faces a barrier doesn't turn to another lane" {
 test "a barrier in the middle of a long row of spaces leaves its neighbours alone" {
   expect openings_of([">>>>>", "PPXPP", "PPPPP", "<<<<<"]) == [">>>>>", "NNXNN", "SSSSS", "<<<<<"]
 }
+
+test "a barrier on a space is taken for a lane, and a wall on a lane turns its spaces round" {
+  expect openings_of(["P#P", ">>>"])[0] == "S#S"
+  expect openings_of(["PXP", ">>>"])[0] == "?X?"
+  expect openings_of([">XXX", "^PPP"])[1] == "^NNN"
+  expect openings_of([">###", "^PPP"])[1] == "^W--"
+}
