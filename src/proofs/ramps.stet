@@ -41,6 +41,8 @@ proof fn was_open_or_unclear(
   barriers_reopen_no_end(before, after, start)
   barriers_reopen_no_end(before, after, end)
   prove is_pair(before, name, start, end)
+
+  // It had the same two ends, and each led the same way or was unclear, so no other fault fits.
   prove every ramp: Unmatched {
     if ramp.name == name and is_described(before, ramp) { ramp.fault is :unclear_end }
   } by {
