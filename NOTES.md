@@ -8,13 +8,16 @@ None.
 
 1. If I follow the exit signs from a usable space, I get to an exit, and never go round in circles.
 2. I'm never sent against an arrow, back along a lane that runs straight through junctions, through a barrier or a wall, or into a U-turn.
-3. A space is called usable exactly when I can drive to it from an entrance, and from it to an exit.
+3. A space is called usable exactly when I can drive to it from an entrance, and from it to an exit. In a work order, that's while I obey it.
 4. Whichever way I come into a junction, there's a sign for me, and its left and right are mine. It says "no way out" only if there's none.
 5. Every ramp that doesn't match, or may be closed, is listed, and no sign sends me onto a ramp that's listed. Any other ramp isn't listed, and is open unless it's barred.
 6. Wherever I could drive into a part of the garage that has no way out, the report says so. Every trap that it lists is real.
 7. Closing a lane with a barrier never turns a space round to face another lane.
-8. A drawing gets exit code 0 only if its whole report was written, and lists no problem.
+8. A drawing gets exit code 0 only if its whole report was written, and lists no problem. A work order gets 0 only if all of it was written, and it has no entrance to shut.
 9. Putting more barriers on lanes never opens a ramp that was closed, or was listed as "may be closed".
+10. A closure only takes away: with `--usual`, I'm never sent onto a closed square, or a way that the usual drawing forbids.
+11. With the usual signs changed just as the work order lists, following them from any usable space, or one whose cars can still leave, gets me out without looping.
+12. If I drive in and obey the work order, I'm never trapped, and can reach every space that isn't listed as lost.
 
 ## Other rules
 
@@ -23,9 +26,9 @@ The owner has settled these:
 - There are no two-way lanes or ramps, and no U-turns, whether at a junction or by pulling into a space. `X` is the only symbol for a barrier, and has no direction.
 - Junctions that touch, with no lane straight through them, can be crossed either way.
 - A space that touches several lanes follows its row, or is unclear.
-- `X` is always a closed piece of lane, and `#` closes a space.
-- A ramp's end with a barrier beside it and no arrow counts as closed, even if the barrier was meant for another lane or hides a mistake.
-- A section that's closed on purpose is listed like any other, with exit code 1.
+- Without `--usual`, `X` is always a closed piece of lane, and `#` closes a space.
+- A ramp's end with a barrier beside it and no arrow counts as closed, even if the barrier was meant for another lane or hides a mistake. With `--usual`, that's only so of the usual drawing's own barriers.
+- Without `--usual`, a section that's closed on purpose is listed like any other, with exit code 1.
 
 The rest:
 
@@ -38,3 +41,11 @@ The rest:
 - "Gaps in the drawing" lists a missing entrance or exit, and any lane, junction or loop that nothing leads into, unless it begins beside a barrier or after a ramp. Each is listed once, where it begins, and a loop at its first square on the page.
 - Control characters in a level's name are replaced in the report.
 - The file is UTF-8, with LF or CR LF. Any other line break within a line, a tab or an unknown symbol in a row, a row before the first heading, or two levels with the same name (in any case) stops the run, and only the first such mistake is reported.
+
+With `--usual`:
+
+- Obeying a work order means keeping out of the entrances to shut and the spaces lost, and passing no "no entry" sign.
+- A space has to be reached from an entrance. It's lost if the only way to it is by pulling into another space and out again.
+- A barrier in the usual drawing has to be in the main one too, since a closure can't open anything.
+- A row that's missing from the end of a level is given by the line that it would have, with its own level's name, even if the next level has that line. Reading order goes by level first.
+- The usual drawing is read first, so if neither can be read, the error names that one. Only the main drawing can come from standard input, and an error then calls it "standard input".
