@@ -39,7 +39,9 @@ fn main() -> u8 {
   // A drawing that's read is surveyed just as it was drawn. One that isn't gives 2.
   claim after drawing.parse(_) returned _ { survey.of called }
   claim before survey.of(surveyed) {
-    last drawing.parse returned drawn and identical(surveyed.plan, drawn)
+    last drawing.parse returned drawn
+      and identical(surveyed.plan, drawn)
+      and surveyed.closed.is_empty()
   }
 
   claim if drawing.parse failed _ { result == 2 }

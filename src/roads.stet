@@ -6,8 +6,10 @@ import ./ramps {
   Unmatched, is_described, is_listed, is_open, is_sound_landing, is_unmatched, lists_odd_ramps,
 }
 
+// A closure leaves `plan` as it was drawn, so it changes nothing that's worked out from that.
 pub type Garage {
   pub readonly plan: Drawing,
+  pub readonly closed: Set<Place>,
   pub readonly landings: Map<Place, Car>,
   pub readonly unmatched_ramps: List<Unmatched>,
   through_traffic: Set<Car>,
@@ -30,11 +32,24 @@ pub type Garage {
   }
 
 pub fn Garage.new(take plan: Drawing) -> Garage {
-  claim identical(result.plan, old plan)
+  claim identical(result.plan, old plan) and result.closed.is_empty()
 
   paired = ramps.pair_up(plan)
   through_traffic = lanes.through_traffic(plan)
-  Garage { plan, landings: paired.landings, unmatched_ramps: paired.unmatched, through_traffic }
+  Garage {
+    plan,
+    closed: Set(),
+    landings: paired.landings,
+    unmatched_ramps: paired.unmatched,
+    through_traffic,
+  }
+}
+
+// Returns the same garage with just these squares closed.
+pub fn Garage.with_closed(self, take closed: Set<Place>) -> Garage {
+  claim identical(result.plan, @plan) and identical(result.closed, old closed)
+
+  Garage { ..self, closed }
 }
 
 // A car on an arrow always faces the way that it points. Anywhere else, it faces the way it came.
@@ -57,26 +72,45 @@ fn Garage.may_set_off(self, car: Car, toward: Direction) -> Bool {
 }
 
 // The moves that README.md gives under "Drawing a garage", by the square that the car is on.
-pub spec fn is_permitted(garage: Garage, car: Car, toward: Direction, next: Car) -> Bool {
+pub spec fn is_drawn_move(plan: Drawing, car: Car, toward: Direction, next: Car) -> Bool {
   opaque
   ahead = car.place.beside(toward) else return false
-  there = garage.plan.at(ahead)
+  there = plan.at(ahead)
   is_straight_on = next == Car { place: ahead, heading: toward }
-  match garage.plan.at(car.place) {
+  match plan.at(car.place) {
     :arrow(pointing) => car.heading == pointing and toward == pointing and match there {
       :arrow(onward) => onward != opposite(pointing)
         and next == Car { place: ahead, heading: onward }
       :junction | :exit => is_straight_on
-      :ramp(_) => is_open(garage.plan, ahead, next)
+      :ramp(_) => is_open(plan, ahead, next)
       :entrance | :barrier | :space(_) | :wall => false
     }
     :junction => toward != opposite(car.heading)
-      and not runs_through(garage.plan, car.place, opposite(toward))
+      and not runs_through(plan, car.place, opposite(toward))
       and (there == :arrow(toward) or there is :junction | :exit)
       and is_straight_on
     :entrance => (there == :arrow(toward) or there is :junction) and is_straight_on
     :exit | :barrier | :ramp(_) | :space(_) | :wall => false
   }
+}
+
+// The move starts on this square, ends on it, or passes through it as an end of its ramp.
+pub spec fn uses_square(
+  plan: Drawing,
+  car: Car,
+  toward: Direction,
+  next: Car,
+  place: Place,
+) -> Bool {
+  place == car.place
+    or place == next.place
+    or (plan.beside(car.place, toward) is :ramp(name) and plan.at(place) == :ramp(name))
+}
+
+pub spec fn is_permitted(garage: Garage, car: Car, toward: Direction, next: Car) -> Bool {
+  opaque
+  is_drawn_move(garage.plan, car, toward, next)
+    and every place in garage.closed { not uses_square(garage.plan, car, toward, next, place) }
 }
 
 // Returns where a car is after one move, or none if the move isn't permitted. A move is one square,
@@ -126,8 +160,12 @@ pub fn Garage.drive(self, car: Car, toward: Direction) -> Car? {
 
   claim if result is some(next) { @can_hold(car) and @can_hold(next) }
 
+  // Nobody drives on a closed square.
+  claim if result is some(next) { not @closed.has(car.place) and not @closed.has(next.place) }
+
   if not @may_set_off(car, toward) { return none }
   ahead = try car.place.beside(toward)
+  if @closed.has(car.place) or @closed.has(ahead) { return none }
   here = @plan.at(car.place)
   match @plan.at(ahead) {
     // Only an arrow joins a lane from the side, as at a bend or a merge. A junction isn't joined to
@@ -139,15 +177,23 @@ pub fn Garage.drive(self, car: Car, toward: Direction) -> Car? {
       }
     :junction => Car { place: ahead, heading: toward }
     :exit if here is not :entrance => Car { place: ahead, heading: toward }
-    :ramp(_) if here is :arrow(_) => @landings.get(ahead)
+    :ramp(_) if here is :arrow(_) => @take_ramp(ahead)
     else => none
   }
+}
+
+fn Garage.take_ramp(self, start: Place) -> Car? {
+  landing = try @landings.get(start)
+  far_end = try landing.place.beside(opposite(landing.heading))
+  if @closed.has(far_end) or @closed.has(landing.place) { none } else { landing }
 }
 
 // Returns where a car is once it has pulled out of a space, nose first, through its open side.
 pub fn Garage.pull_out(self, space: Place, open_side: Direction) -> Car? {
   claim if result is some(car) { space.beside(open_side) == car.place and @can_hold(car) }
   claim (result is not none) == match @plan.beside(space, open_side) {
+    _ if @closed.has(space) => false
+    _ if space.beside(open_side) is some(next) and @closed.has(next) => false
     :arrow(pointing) => pointing != opposite(open_side)
     :junction => true
     else => false
@@ -157,6 +203,7 @@ pub fn Garage.pull_out(self, space: Place, open_side: Direction) -> Car? {
   claim if result is some(car) and @plan.at(car.place) is :junction { car.heading == open_side }
 
   lane = try space.beside(open_side)
+  if @closed.has(space) or @closed.has(lane) { return none }
   match @plan.at(lane) {
     :arrow(pointing) if pointing != opposite(open_side) => Car { place: lane, heading: pointing }
     :junction => Car { place: lane, heading: open_side }

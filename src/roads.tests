@@ -1,4 +1,4 @@
-import ./helpers { car_at, garage_of }
+import ./helpers { car_at, closing, garage_of }
 
 test "an arrow leads straight on, round a bend, into a junction or out of an exit" {
   start = car_at(2, 1, :east)
@@ -42,4 +42,29 @@ test "a car can pull out unless its lane is closed or points at it" {
   expect garage_of(["P", "<"]).pull_out(space, :south) == car_at(3, 1, :west)
   expect garage_of(["P", "+"]).pull_out(space, :south) == car_at(3, 1, :south)
   expect garage_of(["P", each("^", "X")]).pull_out(space, :south) is none
+}
+
+test "no move starts or ends on a closed square" {
+  garage = garage_of([each(">>", ">+", ">O", "+>", "I>")])
+  start = car_at(2, 1, :east)
+  expect closing(garage, 2, each(1, 2)).next_cars(start).is_empty()
+  expect closing(garage, 2, 3).next_cars(start) == [car_at(2, 2, :east)]
+}
+
+test "a ramp is closed by either end or either arrow, and not by a square beside them" {
+  garage = garage_of([">a", "Level 2", "a>", ">O"])
+  start = car_at(2, 1, :east)
+  expect closing(garage, each(2, 4), each(1, 2)).next_cars(start).is_empty()
+  expect closing(garage, 5, each(1, 2)).next_cars(start) == [car_at(4, 2, :east)]
+}
+
+test "a row of junctions stays one-way when one of them is closed" {
+  garage = closing(garage_of([">+++>"]), 2, 4)
+  expect garage.next_cars(car_at(2, 3, :north)).is_empty()
+  expect garage.next_cars(car_at(2, 2, :north)) == [car_at(2, 3, :east)]
+}
+
+test "no car pulls out of a closed space, or onto a closed square" {
+  garage = closing(garage_of(["P", each("<", "+")]), each(2, 3), 1)
+  expect garage.pull_out(Place { line: 2, column: 1 }, :south) is none
 }

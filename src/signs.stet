@@ -94,6 +94,7 @@ pub fn is_approach(garage: Garage, car: Car) -> Bool {
 
   if garage.plan.at(car.place) is not :junction { return false }
   behind = car.place.beside(opposite(car.heading)) else return false
+  if garage.closed.has(car.place) or garage.closed.has(behind) { return false }
   prove garage.pull_out(behind, car.heading) == car
   match garage.plan.at(behind) {
     :arrow(_) | :junction | :entrance =>

@@ -1,4 +1,4 @@
-import ./helpers { car_at, garage_of }
+import ./helpers { car_at, closing, garage_of }
 
 fn signs_of(rows: [Str]) -> Signs {
   garage = garage_of(rows)
@@ -56,4 +56,15 @@ test "where two pairs of lanes cross, the signs keep to each lane's direction" {
 test "a lane stays one-way through its junctions when a barrier closes it" {
   signs = signs_of(["..O", each("I>++X>O", "IX++>>X", "IX++X>O", "I>++X+>O"), "...^", "...I"])
   expect signs[car_at(3, 4, :north)] == :no_way_out
+}
+
+test "there's no sign at a closed junction, or for coming from a closed square" {
+  usual = garage_of([".P", ">+O"])
+  (from_lane, from_space) = (car_at(3, 2, :east), car_at(3, 2, :south))
+  (garage, expected) = each(
+    (closing(usual, 2, 2), List.filled(1, from_lane)),
+    (closing(usual, 3, 1), List.filled(1, from_space)),
+    (closing(usual, 3, 2), List<Car>()),
+  )
+  expect plan(garage, routes.to_exits(garage)).keys() == expected
 }
