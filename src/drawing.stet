@@ -12,7 +12,7 @@ pub type Square =
   | space(open_side: Direction?)  // The side is there only if the drawing gives it.
   | wall                          // Anywhere else that cars can't go.
 
-pub data Level { name: Text, heading_line: Int }
+pub data Level { name: Text, heading_line: Size }
 
 // `squares` is in reading order, and leaves out the walls.
 pub type Drawing { pub readonly levels: List<Level>, pub readonly squares: Map<Place, Square> }
