@@ -17,6 +17,21 @@ pub fn Mismatch.message(self, drawn: Drawing) -> Text {
     + "Close a square with X, or a space with #, and leave the rest as it is"
 }
 
+// The rules in README.md, for the claims.
+pub spec fn have_same_levels(usual: Drawing, drawn: Drawing) -> Bool {
+  usual.levels.size == drawn.levels.size and every i in 0..usual.levels.size {
+    unicode.name_key(usual.levels[i].name) == unicode.name_key(drawn.levels[i].name)
+  }
+}
+
+spec fn may_be_drawn_over(usual: Square, drawn: Square) -> Bool {
+  drawn == usual or drawn is :barrier or (usual is :space(_) and drawn is :wall)
+}
+
+spec fn is_allowed_at(usual: Drawing, drawn: Drawing, spot: Spot) -> Bool {
+  may_be_drawn_over(square_at(usual, spot), square_at(drawn, spot))
+}
+
 type Change = same | closed | forbidden
 
 fn change_from(usual: Square, drawn: Square) -> Change {
@@ -37,6 +52,13 @@ fn level_keys(plan: Drawing) -> List<Text> {
 }
 
 fn forbidden_spots(usual: Drawing, drawn: Drawing, among: Drawing) -> List<Spot> {
+  claim every spot in result { not is_allowed_at(usual, drawn, spot) }
+  claim every spot: Spot {
+    if square_at(among, spot) is not :wall and not is_allowed_at(usual, drawn, spot) {
+      result.has(spot)
+    }
+  }
+
   among.squares.keys()
     .map(place => spot_of(among, place))
     .filter(spot => change_at(usual, drawn, spot) is :forbidden)
@@ -44,6 +66,28 @@ fn forbidden_spots(usual: Drawing, drawn: Drawing, among: Drawing) -> List<Spot>
 
 // Returns the closed squares by their places in the usual drawing.
 pub fn closed_squares(usual: Drawing, drawn: Drawing) -> Set<Place> {
+  // The drawings are refused exactly if they differ in any other way, and at the first such spot.
+  claim (fails Mismatch.levels_differ) == not have_same_levels(usual, drawn)
+  claim if succeeds {
+    every spot: Spot { is_allowed_at(usual, drawn, spot) }
+  }
+
+  claim if fails Mismatch.square_differs(first) {
+    not is_allowed_at(usual, drawn, first) and every spot: Spot {
+      if spot < first { is_allowed_at(usual, drawn, spot) }
+    }
+  }
+
+  // Whatever the usual drawing has is closed exactly if the main one doesn't show it.
+  claim if succeeds {
+    every place: Place {
+      result.has(place)
+        == (usual.at(place) is not :wall and any spot: Spot {
+          is_at(usual, place, spot) and square_at(drawn, spot) != usual.at(place)
+        })
+    }
+  }
+
   if level_keys(usual) != level_keys(drawn) { fail Mismatch.levels_differ }
 
   // Walls aren't stored, so a difference may be among the squares of just one drawing.
