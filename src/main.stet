@@ -1,13 +1,15 @@
-// garage [--spaces] [FILE]
+// garage [--spaces | --usual USUAL] [FILE]
 //
 // This is the only module that reads or prints.
 import cli
 import io
 import system
-import ./drawing
+import ./closure
+import ./drawing { Drawing }
 import ./report
 import ./roads { Garage }
 import ./survey
+import ./work_order
 
 // Checks a drawing of a one-way parking garage, and says what its exit signs should read.
 //
@@ -20,12 +22,17 @@ import ./survey
 //
 // Exits with 0 if all is well, 1 if it lists problems, 2 if the drawing can't be read,
 // or 3 if the report can't be written.
+//
+// With --usual, FILE is the same garage with X over what's closed, or # over a closed space,
+// and a work order replaces the report. It exits with 1 if there's an entrance to shut or the
+// usual drawing has problems, and with 2 if the drawings differ in any other way.
 data Options {
   file: cli.FileOrDash?,  // the drawing, or standard input if it's left out
   spaces: Bool,           // also list every space, with the side that opens onto its lane
+  usual: cli.File?,       // the everyday drawing, to get a work order for what FILE closes
 }
 
-Options is cli.Cli { file as "FILE" }
+Options is cli.Cli { file as "FILE", usual as "--usual USUAL" }
 
 const problems_found_code: u8 = 1
 const bad_input_code: u8 = 2
@@ -35,7 +42,29 @@ fn complain(exit_code: u8, message: Str) -> u8 {
   io.report(exit_code, "garage: {system.unquoted_line(message)}")
 }
 
+// Returns `exit_code`, unless the text can't be written.
+fn print(text: Str, exit_code: u8) -> u8 {
+  io.with_stdout(add => add(text)) catch e {
+    return complain(lost_output_code, "the report is incomplete: {e}")
+  }
+
+  exit_code
+}
+
 fn main() -> u8 {
+  // Once the command line is accepted, nothing passes for a result unless it was surveyed.
+  claim cli.read failed _ or result == 2 or survey.of called
+
+  options = cli.read<Options>("garage") catch e { return cli.report(e) }
+  usual = options.usual else return check_drawing(options.file?.path(), options.spaces)
+  if options.spaces {
+    return cli.report(cli.invalid("garage", "--spaces can't be used with --usual"))
+  }
+
+  plan_closure(usual.path(), options.file?.path())
+}
+
+fn check_drawing(file: Path?, lists_spaces: Bool) -> u8 {
   // A drawing that's read is surveyed just as it was drawn. One that isn't gives 2.
   claim after drawing.parse(_) returned _ { survey.of called }
   claim before survey.of(surveyed) {
@@ -46,9 +75,6 @@ fn main() -> u8 {
 
   claim if drawing.parse failed _ { result == 2 }
 
-  // Once the command line is accepted, nothing passes for a result unless it was surveyed.
-  claim cli.read failed _ or result == 2 or survey.of called
-
   // Unless output is lost, the survey's report is printed, and the code says if it's all clear.
   claim (result == 3) == io.with_stdout failed _
   claim every survey.of(surveyed) returned findings {
@@ -58,19 +84,42 @@ fn main() -> u8 {
         and output.starts_with(report.write(surveyed.plan, findings)))
   }
 
-  options = cli.read<Options>("garage") catch e { return cli.report(e) }
-  input = io.reader_or_stdin(options.file?.path()).read_all() catch e {
-    return complain(bad_input_code, "{e}")
-  }
+  input = io.reader_or_stdin(file).read_all() catch e { return complain(bad_input_code, "{e}") }
 
   plan = drawing.parse(input) catch mistake { return complain(bad_input_code, mistake.message()) }
   garage = Garage(plan)
   found = survey.of(garage)
   var text = report.write(garage.plan, found)
-  if options.spaces { text += report.list_spaces(garage.plan, found) }
-  io.with_stdout(add => add(text)) catch e {
-    return complain(lost_output_code, "the report is incomplete: {e}")
+  if lists_spaces { text += report.list_spaces(garage.plan, found) }
+  print(text, if found.is_all_clear() { 0 } else { problems_found_code })
+}
+
+type Unreadable { message: Text }
+
+// With two drawings, a mistake has to say which one it's in.
+fn read_drawing(file: Path?) -> Drawing {
+  input = io.reader_or_stdin(file).read_all() catch e { fail Unreadable { message: "{e}" } }
+  drawing.parse(input) catch mistake {
+    name = if file is some(path) { "\"{path}\"" } else { "standard input" }
+    fail Unreadable { message: "{name}: {mistake.message()}" }
+  }
+}
+
+fn plan_closure(usual_file: Path, file: Path?) -> u8 {
+  usual = read_drawing(usual_file) catch e { return complain(bad_input_code, e.message) }
+  drawn = read_drawing(file) catch e { return complain(bad_input_code, e.message) }
+  closed = closure.closed_squares(usual, drawn) catch mismatch {
+    return complain(bad_input_code, mismatch.message(drawn))
   }
 
-  if found.is_all_clear() { 0 } else { problems_found_code }
+  garage = Garage(usual)
+  found = survey.of(garage)
+  if not found.is_all_clear() {
+    exit_code = print(report.write(garage.plan, found), problems_found_code)
+    return complain(exit_code, "the usual drawing has problems, so mend it first")
+  }
+
+  order = work_order.of(garage.with_closed(closed), found)
+  text = report.write_order(garage.plan, drawn, found.spaces.size, order)
+  print(text, if order.entrances_to_shut.is_empty() { 0 } else { problems_found_code })
 }

@@ -382,3 +382,273 @@ test "# closes a space, and junctions with no lane through them are two-way" wit
     }
   })
 }
+
+const ring = """
+  Level G
+  ...PPPPP
+  I>+>>>>>v
+  ..vPPPPPv
+  ..vPPPPPv
+  ..+>>>>>v
+  ..v.....v
+  O<<<<<<<<
+  """
+
+// Runs --usual with the main drawing in a file, and again with it on standard input.
+fn with_closure(usual: Str, drawn: Str, check: fn(CommandResult)) {
+  scenarios.run(
+    main,
+    autostart: false,
+    files: [("usual.txt", usual), ("closed.txt", drawn)],
+    () => {
+      check(run_command("--usual usual.txt closed.txt"))
+      check(run_command("--usual usual.txt", input: drawn))
+    },
+  )
+}
+
+test "a closed aisle gets a no entry sign, and loses its spaces" with scenarios {
+  drawn = "Level G\n...PPPPP\nI>+>>X>>v\n..vPPPPPv\n..vPPPPPv\n..+>>>>>v\n..v.....v\nO<<<<<<<<\n"
+  with_closure(ring, drawn, result => {
+    expect result == CommandResult {
+      stdout: """
+        Usable spaces: 5 of 15.
+
+        No entry signs
+          Level G, line 3, column 3: no entry going east
+
+        Spaces lost
+          Level G, line 2, columns 4-6: cars can't leave
+          Level G, line 2, columns 7-8: cars can still leave
+          Level G, line 4, columns 4-6: cars can't leave
+          Level G, line 4, columns 7-8: cars can still leave
+
+        """,
+    }
+  })
+}
+
+test "a work order gives the main drawing's lines, and only the signs that change" with scenarios {
+  drawn = """
+    // Drain repairs
+
+    Level G
+       PPPPP
+    I>+>>>>>v
+      vPPPPPv
+      vPPPPPv
+      +>>>>>v
+      X     v
+    O<<<<<<<<
+    """
+  with_closure(ring, drawn, result => {
+    expect result == CommandResult {
+      stdout: """
+        Usable spaces: 15 of 15.
+
+        Signs to change
+          Level G, line 5, column 3
+            from the west: straight on (usually turn right)
+          Level G, line 8, column 3
+            from the north: turn left (usually straight on)
+
+        """,
+    }
+  })
+}
+
+test "X or # closes a space, and X over a wall does nothing" with scenarios {
+  drawn = "Level G\n...PPPP#\nI>+>>>>>v\n..vPXXXPv\n..vPPPPPv\n..+>>>>>v\n..v.X...v\nO<<<<<<<<\n"
+  with_closure(ring, drawn, result => {
+    expect result == CommandResult {
+      stdout: """
+        Usable spaces: 11 of 15.
+
+        Spaces lost
+          Level G, line 2, column 8: closed
+          Level G, line 4, columns 5-7: closed
+
+        """,
+    }
+  })
+}
+
+test "X closes a ramp by its end, and no ramp that it's only beside" with scenarios {
+  usual = "Level G\n.PP\nI>>+>a\n...v\n...+>b\n...O\nLevel 1\n.PP\na>>>O\nLevel 2\n.PPP\nb>>>O\n"
+  drawn = "Level G\n.PP\nI>>+>a\n...v\n...+>b\n...O\nLevel 1\n.PP\nX>>>O\nLevel 2\nXXPP\nb>>>O\n"
+  with_closure(usual, drawn, result => {
+    expect result == CommandResult {
+      stdout: """
+        Usable spaces: 4 of 7.
+
+        No entry signs
+          Level G, line 3, column 4: no entry going east
+
+        Spaces lost
+          Level 1, line 8, columns 2-3: cars can still leave
+          Level 2, line 11, column 2: closed
+
+        """,
+    }
+  })
+}
+
+test "an entrance to shut gives 1" with scenarios {
+  usual = "Level G\n.PP\nI>>++>O\n....v\n....O\nLevel 1\n.PP\nI>+>>O\n"
+  drawn = "Level G\n.PP\nI>>++XO\n....v\n....O\nLevel 1\n.PP\nI>+>>X\n"
+  with_closure(usual, drawn, result => {
+    expect result == CommandResult {
+      exit_code: 1,
+      stdout: """
+        Usable spaces: 2 of 4.
+
+        Entrances to shut
+          Level 1, line 8, column 1
+
+        Signs to change
+          Level G, line 3, column 5
+            from the west: turn right (usually straight on)
+          Level 1, line 8, column 3
+            from the west: no way out (usually straight on)
+            from the space to the north: no way out (usually turn left)
+
+        Spaces lost
+          Level 1, line 7, columns 2-3: cars can't leave
+
+        """,
+    }
+  })
+}
+
+test "a space is lost if the only way to it has a no entry sign" with scenarios {
+  usual = "Level G\n.IS\n.++>O\n.O\n"
+  drawn = "Level G\n.IS\n.++XO\n.O\n"
+  with_closure(usual, drawn, result => {
+    expect result == CommandResult {
+      stdout: """
+        Usable spaces: 0 of 1.
+
+        No entry signs
+          Level G, line 3, column 2: no entry going east
+
+        Signs to change
+          Level G, line 3, column 3
+            from the west: no way out (usually straight on)
+            from the space to the north: turn right (usually turn left)
+
+        Spaces lost
+          Level G, line 2, column 3: cars can still leave
+
+        """,
+    }
+  })
+}
+
+test "any other difference gives 2, and the first one's place" with scenarios {
+  drawn = """
+    // Drain repairs
+    Level G
+    ...PPPPP
+    I>+>#>>>v
+    ..vPPPPPv
+    ..vPPPPPv
+    ..+#>>>>v
+    ..v.....v
+    O<<<<<<<<
+    """
+  with_closure(ring, drawn, result => {
+    expect result == CommandResult {
+      exit_code: 2,
+      stderr: "garage: Level G, line 4, column 5: this differs from the usual drawing. "
+        + "Close a square with X, or a space with #, and leave the rest as it is\n",
+    }
+  })
+}
+
+test "a usual drawing that has problems gets its ordinary report, though barriers hide them"
+    with scenarios {
+  usual = "Level 1\nI>+>a\n..O\nLevel 2\nI>+>a\n..O\n"
+  drawn = "Level 1\nI>+Xa\n..O\nLevel 2\nI>+Xa\n..O\n"
+  with_closure(usual, drawn, result => {
+    expect result == CommandResult {
+      exit_code: 1,
+      stdout: """
+        2 levels, 0 spaces, 0 usable.
+
+        Unmatched ramps
+          Level 1, line 2, column 5: ramp a has arrows pointing into both ends
+          Level 2, line 5, column 5: ramp a has arrows pointing into both ends
+
+        Traps
+          Level 1, line 2, column 3: no way out after going east from here
+          Level 1, line 2, column 4: dead end at ramp a, which is closed or unmatched
+          Level 2, line 5, column 3: no way out after going east from here
+          Level 2, line 5, column 4: dead end at ramp a, which is closed or unmatched
+
+        Exit signs
+          Level 1, line 2, column 3
+            from the west: turn right
+          Level 2, line 5, column 3
+            from the west: turn right
+
+        """,
+      stderr: "garage: the usual drawing has problems, so mend it first\n",
+    }
+  })
+}
+
+test "a space in a missing row is named by its own level, as the main drawing spells it"
+    with scenarios {
+  usual = "Level g\nI>>O\n.PP\nLevel 1\n.PP\nI>>O"
+  with_closure(usual, "Level G\nI>>O\nLevel 1\n.P\nI>>O", result => {
+    expect result == CommandResult {
+      stdout: """
+        Usable spaces: 1 of 4.
+
+        Spaces lost
+          Level G, line 3, columns 2-3: closed
+          Level 1, line 4, column 3: closed
+
+        """,
+    }
+  })
+}
+
+test "with nothing closed, a work order is just its count" with scenarios {
+  usual = "Level 1\n.{"P".repeat(1200)}\nI{">".repeat(1200)}O"
+  with_closure(usual, usual, result => {
+    expect result == CommandResult { stdout: "Usable spaces: 1,200 of 1,200.\n" }
+  })
+}
+
+test "the drawings are compared before the usual one is judged" with scenarios {
+  (drawn, error) = each(("Level 2\nI>", "the levels differ"), ("Level 1\nI>O", "line 2, column 3"))
+  with_closure("Level 1\nI>", drawn, result => {
+    expect result.exit_code == 2 and result.stdout.is_empty() and result.stderr.contains(error)
+  })
+}
+
+test "with --usual, a drawing that can't be read is named" with scenarios {
+  (arguments, error) = each(
+    ("--usual x garage.txt", `"x": no such file or folder`),
+    ("--usual garage.txt x", `"x": no such file or folder`),
+    ("--usual bad.txt garage.txt", `"bad.txt": line 2, column 1: unknown symbol '?'`),
+    ("--usual garage.txt bad.txt", `"bad.txt": line 2, column 1: unknown symbol '?'`),
+    ("--usual bad.txt x", `"bad.txt": line 2, column 1: unknown symbol '?'`),
+    ("--usual garage.txt -", "standard input: line 2, column 1: unknown symbol '?'"),
+  )
+  with_tool(() => {
+    scenarios.write_file("bad.txt", "Level 1\n?")
+    expect run_command(arguments, input: "Level 1\n?")
+      == CommandResult { exit_code: 2, stderr: "garage: {error}\n" }
+  })
+}
+
+test "--spaces is refused with --usual, and --help shows both" with scenarios {
+  with_tool(() => {
+    result = run_command("--spaces --usual garage.txt garage.txt")
+    expect result.exit_code == 2 and result.stdout.is_empty()
+    expect result.stderr == "garage: --spaces can't be used with --usual (see --help)\n"
+    expect run_command("--help").stdout.contains("--usual USUAL")
+  })
+}

@@ -1,13 +1,17 @@
-// Puts a survey into words.
+// Puts a survey, or a work order, into words.
+part order_report
+
 import printf
-import ./drawing { Drawing }
+import ./drawing { Drawing, Level }
 import ./gaps { Gap }
 import ./grid { Car, Place, opposite }
 import ./parking { Space }
 import ./ramps { Unmatched }
 import ./signs { Sign, Signs }
+import ./spots { place_of, spot_of }
 import ./survey { Survey }
 import ./traps { Trap }
+import ./work_order { WorkOrder }
 
 pub fn write(plan: Drawing, found: Survey) -> Text {
   claim result.starts_with(summary(plan, found) + problems(plan, found))
@@ -52,11 +56,15 @@ fn section(title: Str, lines: [Text]) -> Text {
   text
 }
 
-fn line_label(plan: Drawing, place: Place) -> Text {
-  "Level {printf.replace_control_chars(plan.level_of(place).name)}, line {place.line}"
+fn line_label(level: Level, place: Place) -> Text {
+  "Level {printf.replace_control_chars(level.name)}, line {place.line}"
 }
 
-fn label(plan: Drawing, place: Place) -> Text { "{line_label(plan, place)}, column {place.column}" }
+fn square_label(level: Level, place: Place) -> Text {
+  "{line_label(level, place)}, column {place.column}"
+}
+
+fn label(plan: Drawing, place: Place) -> Text { square_label(plan.level_of(place), place) }
 
 fn gap_line(plan: Drawing, gap: Gap) -> Text {
   match gap {
@@ -122,23 +130,26 @@ fn runs_of(plan: Drawing, spaces: [Space], remark_on: fn(Space) -> Text) -> List
   for index, space in spaces {
     invariant runs.is_empty() == (index == 0)
 
-    remark = remark_on(space)
-    if edit runs.last() is some(run)
-        and run.first.line == space.place.line
-        and run.last_column + 1 == space.place.column
-        and run.remark == remark {
-      run.last_column = space.place.column
-    } else {
-      runs.push(Run { first: space.place, last_column: space.place.column, remark })
-    }
+    add_to_runs(edit runs, space.place, remark_on(space))
   }
 
-  runs.map(run => "{run_label(plan, run)}: {run.remark}")
+  runs.map(run => run_line(plan.level_of(run.first), run))
 }
 
-fn run_label(plan: Drawing, run: Run) -> Text {
-  if run.last_column == run.first.column { return label(plan, run.first) }
-  "{line_label(plan, run.first)}, columns {run.first.column}-{run.last_column}"
+fn add_to_runs(edit runs: List<Run>, place: Place, take remark: Text) {
+  if edit runs.last() is some(run)
+      and run.first.line == place.line
+      and run.last_column + 1 == place.column
+      and run.remark == remark {
+    run.last_column = place.column
+  } else {
+    runs.push(Run { first: place, last_column: place.column, remark })
+  }
+}
+
+fn run_line(level: Level, run: Run) -> Text {
+  if run.last_column == run.first.column { return "{square_label(level, run.first)}: {run.remark}" }
+  "{line_label(level, run.first)}, columns {run.first.column}-{run.last_column}: {run.remark}"
 }
 
 fn unusable_space_lines(plan: Drawing, spaces: [Space]) -> List<Text> {

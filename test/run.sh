@@ -26,6 +26,10 @@ printf 'Level 1\n PP\nI>>XO\n' > barred.txt
 expect_exit 1 - < barred.txt
 expect_text out 'columns 2-3: can be reached, but not left'
 
+printf 'Level 1\n PP\nI>>X\n' > shut.txt
+expect_exit 1 --usual sound.txt shut.txt
+expect_text out 'Entrances to shut'
+
 expect_exit 2 missing.txt
 expect_text err 'no such file or folder'
 
@@ -34,10 +38,11 @@ expect_text out usage
 
 # A report that can't be written gives 3, whatever it would have said.
 if [ -w /dev/full ]; then
-  for drawing in sound.txt barred.txt; do
+  for arguments in sound.txt barred.txt '--usual sound.txt sound.txt' '--usual sound.txt shut.txt' \
+      '--usual barred.txt barred.txt'; do
     code=0
-    "$PROGRAM" "$drawing" > /dev/full 2> err || code=$?
-    [ "$code" = 3 ] || { echo "$drawing: expected exit code 3 on a full disk, but got $code"; exit 1; }
+    "$PROGRAM" $arguments > /dev/full 2> err || code=$?
+    [ "$code" = 3 ] || { echo "$arguments: expected exit code 3 on a full disk, but got $code"; exit 1; }
     expect_text err 'the report is incomplete'
   done
 fi
