@@ -4,7 +4,7 @@
 pub type Spot = (Int, Int)
 pub type Step = (Int, Int)
 pub data Driver { spot: Spot, facing: Step }
-pub data Page { lines: List<Text> }
+pub data Page { lines: List<Text>, closed: Set<Spot> = Set() }
 
 pub const compass: List<(Text, Step)> = [
   ("north", (-1, 0)),
@@ -101,7 +101,16 @@ fn Page.is_against_lane(self, junction: Spot, step: Step) -> Bool {
     and [oncoming, 'O', 'X'].has(@past_junctions(junction, back(step)))
 }
 
+// The usual moves, less those that start on, end on or pass through a closed square.
 pub fn Page.go(self, driver: Driver, step: Step) -> Driver? {
+  next = try @go_as_usual(driver, step)
+  ahead = @at(after(driver.spot, step))
+  passed = if ahead is 'a' | 'b' { @spots_of("{Char(ahead)}") } else { [] }
+  if @closed.has(driver.spot) or @closed.has(next.spot) { return none }
+  if passed.any(spot => @closed.has(spot)) { none } else { next }
+}
+
+fn Page.go_as_usual(self, driver: Driver, step: Step) -> Driver? {
   here = @at(driver.spot)
   spot = after(driver.spot, step)
   there = @at(spot)
@@ -188,6 +197,7 @@ pub fn Page.open_side(self, space: Spot) -> Step? {
 pub fn Page.leave(self, space: Spot) -> Driver? {
   side = try @open_side(space)
   spot = after(space, side)
+  if @closed.has(space) or @closed.has(spot) { return none }
   if @at(spot) == 'X' or @at(spot) == arrow_for(back(side)) { return none }
   Driver { spot, facing: pointing(@at(spot)) else side }
 }

@@ -1,5 +1,6 @@
 // Draws random garages, and checks the printed report by driving the model round them.
 import random
+import ./closure
 import ./drawing
 import ./model { Driver, Page, Spot, Step, after, arrow_for, back, compass, steps, to_left }
 import ./ramps
@@ -377,4 +378,154 @@ test "damaged input is refused or reported on, and never crashes" (
   }
 
   expect write(plan, survey.of(Garage(plan))).contains(" usable.\n")
+}
+
+// Work orders are checked on random garages too, once those have been mended.
+
+fn draw_over(edit page: Page, spot: Spot, symbol: u8) {
+  line = page.lines[spot.0 - 1]
+  page.lines[spot.0 - 1] = "{line[..spot.1 - 1]}{Char(symbol)}{line[spot.1..]}"
+}
+
+// Begins each loose lane with an entrance, ends each trap with an exit, and rubs out whatever else
+// the report finds fault with. Returns none if that leaves no entrance or no exit.
+fn mended(take page: Page) -> Page? {
+  loop {
+    report = report_on(page)
+    if report.contains("There's no ") { return none }
+    traps = remarks(report, "Traps")
+    mends = [
+      (remarks(report, "Unmatched ramps"), u8('.')),
+      (remarks(report, "Gaps in the drawing"), u8('I')),
+      (traps.filter(trap => trap.1.starts_with("dead end")), u8('O')),
+      (traps, u8('O')),
+      (remarks(report, "Spaces that can't be used"), u8('.')),
+    ]
+    (faults, symbol) = mends.first_where(mend => not mend.0.is_empty()) else return page
+    for (spot, _) in faults { draw_over(edit page, spot, symbol) }
+  }
+}
+
+// Returns the usual page with its closed squares, and the main drawing that shows them.
+fn random_closure(seed: u64) -> (Page, Page)? {
+  var usual = try mended(random_page(seed)), rng = random.new(seed +% 1)
+  var drawn = copy usual
+  rarity = 6 + rng.below(30)
+  for spot in usual.spots_of("^>v<+IOPNESWab.") {
+    if usual.lines[spot.0 - 1].starts_with("Level") { continue }
+    if rng.below(if usual.at(spot) is 'a' | 'b' { 4 } else { rarity }) != 0 { continue }
+    is_space = "PNESW".bytes.has(usual.at(spot))
+    draw_over(edit drawn, spot, if is_space { "X#. "[rng.below(4)] } else { 'X' })
+    if usual.at(spot) != '.' { usual.closed.add(spot) }
+  }
+
+  (usual, drawn)
+}
+
+fn order_on(usual: Page, drawn: Page) -> Text {
+  garage = Garage(drawing.parse(usual.lines.join("\n")))
+  plan = drawing.parse(drawn.lines.join("\n"))
+  found = survey.of(garage)
+  expect found.is_all_clear()
+  order = work_order.of(garage.with_closed(closure.closed_squares(garage.plan, plan)), found)
+  write_order(garage.plan, plan, found.spaces.size, order)
+}
+
+// Returns all the drivers that these can become without passing a no entry sign.
+fn obeying(page: Page, no_entries: [(Spot, Text)], starts: [Driver]) -> List<Driver> {
+  var seen = Set.of(starts), waiting = copy starts
+  while waiting.pop() is some(driver) {
+    for (name, step) in compass {
+      if no_entries.has((driver.spot, "no entry going {name}")) { continue }
+      if page.go(driver, step) is some(next) and seen.add(next) { waiting.push(next) }
+    }
+  }
+
+  seen.keys()
+}
+
+fn check_obeying(page: Page, order: Str) {
+  (no_entries, lost) = (remarks(order, "No entry signs"), remarks(order, "Spaces lost"))
+  entrances = entering(page).filter(driver => not page.closed.has(driver.spot))
+  shut = entrances.filter(driver => page.moves_to_exit(driver) is none)
+  expect lines_under(order, "Entrances to shut").join("\n")
+    == shut.map(driver => label_on(page, driver.spot)).join("\n")
+
+  came_in = obeying(page, no_entries, entrances.filter(driver => not shut.has(driver)))
+  spaces = page.spots_of("PNESW")
+  var expected_lost = List<(Spot, Text)>(), leaving = List<Driver>()
+  for space in spaces {
+    if page.closed.has(space) {
+      expected_lost.push((space, "closed"))
+    } else if page.leave(space) is some(driver) and page.moves_to_exit(driver) is not none {
+      if came_in.any(other => other.spot == driver.spot) {
+        leaving.push(driver)
+      } else {
+        expected_lost.push((space, "cars can still leave"))
+      }
+    } else {
+      expected_lost.push((space, "cars can't leave"))
+    }
+  }
+
+  expect lost == expected_lost
+  expect order.starts_with("Usable spaces: {leaving.size} of {spaces.size}.\n")
+
+  drivers = obeying(page, no_entries, came_in + leaving)
+  expect drivers.all(driver => page.moves_to_exit(driver) is not none)
+  var expected_no_entries = List<(Spot, Text)>()
+  for spot in page.spots_of("+I") {
+    for (name, step) in compass {
+      moved =
+        drivers.filter(driver => driver.spot == spot).filter_map(driver => page.go(driver, step))
+      if moved.any(next => page.moves_to_exit(next) is none) {
+        expected_no_entries.push((spot, "no entry going {name}"))
+      }
+    }
+  }
+
+  expect no_entries == expected_no_entries
+}
+
+fn check_sign_changes(page: Page, order: Str) {
+  var signs = printed_signs(report_on(page)), expected = List<Text>()
+  for driver, usually in copy signs {
+    behind = after(driver.spot, back(driver.facing))
+    sign = best_sign(page, driver)
+    if sign == usually or page.closed.has(driver.spot) or page.closed.has(behind) { continue }
+    expected.push_unique(label_on(page, driver.spot))
+    expected.push("{comes_from(page, driver)}: {sign} (usually {usually})")
+    signs[driver] = sign
+  }
+
+  expect lines_under(order, "Signs to change").join("\n") == expected.join("\n")
+  for driver in page.spots_of("PNESW").filter_map(space => page.leave(space)) {
+    if page.moves_to_exit(driver) is some(moves) {
+      expect follow_signs(page, signs, driver) == moves
+    }
+  }
+}
+
+test "every section of a work order agrees with a model driver who obeys it" (seed: u64) {
+  (usual, drawn) = random_closure(seed) else return
+  order = order_on(usual, drawn)
+  check_obeying(usual, order)
+  check_sign_changes(usual, order)
+}
+
+test "the random closures have enough going on in them" {
+  var orders = "", closed_ramps = 0
+  for seed in 0..200 {
+    (usual, drawn) = random_closure(u64(seed)) else continue
+    orders += order_on(usual, drawn)
+    closed_ramps += usual.spots_of("ab").count(end => usual.closed.has(end))
+  }
+
+  for words in [
+    "Usable", "to shut", "no entry", "(usually", ": closed", "can't leave", "still leave",
+  ] {
+    expect orders.count(words) > 100
+  }
+
+  expect closed_ramps > 20
 }
