@@ -1,12 +1,18 @@
 // What staff have to do for a closure. Every place here is one in the usual drawing.
+part order_rules, proofs/work_order
+
 import ./grid { Car, Direction, Place }
-import ./parking { Space }
+import ./parking { Space, can_leave }
 import ./roads { Garage }
-import ./routes { entering_cars }
+import ./routes {
+  can_arrive, can_arrive_within, can_exit, can_exit_within, can_get_to, can_move, entering_cars,
+  measures_exits,
+}
 import ./search { Visits }
-import ./signs { Sign, Signs }
+import ./signs { Sign, Signs, can_come_in, leads_out_within, obey, shows_best_way }
+import ./spaces { opens_to }
 import ./survey { Survey }
-import ./traps { Trap }
+import ./traps { Trap, is_trap_for }
 
 pub data NoEntry { place: Place, toward: Direction }
 
@@ -31,30 +37,119 @@ pub data WorkOrder {
 // A driver who obeys the order makes every move that leaves them a way out, and no other. So they
 // can get to just the cars that can be reached and can exit, and need no search of their own.
 pub fn of(garage: Garage, usual: Survey) -> WorkOrder {
+  proved require usual.spaces.all_distinct(space => space.place)
+  proved require every space in usual.spaces {
+    if space.opening is :toward(side) { opens_to(garage.plan, space.place, side) }
+  }
+
+  // A driver who obeys the order is never trapped, and can reach every space that isn't lost.
+  claim every car: Car {
+    if may_be_at(garage, usual.spaces, result, car) { can_exit(garage, car) }
+  }
+
+  claim every space in usual.spaces {
+    result.lost.has(space.place) or (may_reach(garage, result, space) and can_leave(garage, space))
+  }
+
+  // No entry signs never stand between anybody and a way out.
+  claim every sign in result.no_entries {
+    every car: Car {
+      if car.place == sign.place and garage.drive(car, sign.toward) is some(next) {
+        not can_exit(garage, next)
+      }
+    }
+  }
+
+  // With the signs changed as listed, they lead out from every space that's usable or can be left.
+  claim every posted: Signs {
+    every space in usual.spaces {
+      if are_changed(usual.signs, result.sign_changes, posted)
+          and result.lost.get(space.place) is none | some(:can_still_leave) {
+        space.departure(garage) is some(car)
+          and any moves: Int { leads_out_within(garage, posted, car, moves) }
+      }
+    }
+  }
+
+  // Each section lists just what README.md says.
+  claim every car: Car {
+    result.entrances_to_shut.has(car.place) == needs_shutting(garage, car)
+  }
+
+  claim every sign: NoEntry {
+    result.no_entries.has(sign) == any car: Car {
+      may_be_at(garage, usual.spaces, result, car) and strands(garage, car, sign)
+    }
+  }
+
+  claim every car, change in result.sign_changes {
+    can_come_in(garage, car)
+      and usual.signs.get(car) == change.usually
+      and change.sign != change.usually
+  }
+
+  claim every posted: Signs {
+    every car: Car {
+      if are_changed(usual.signs, result.sign_changes, posted) and can_come_in(garage, car) {
+        posted.get(car) is some(sign)
+          and (sign is :no_way_out) == not can_exit(garage, car)
+          and shows_best_way(garage, posted, car)
+      }
+    }
+  }
+
+  claim every place, _ in result.lost {
+    any space in usual.spaces { space.place == place }
+  }
+
+  claim every space in usual.spaces {
+    result.lost.get(space.place) == loss_for(garage, space, may_reach(garage, result, space))
+  }
+
   ways_out = routes.to_exits(garage)
   entering = entering_cars(garage)
-  lost = lost_spaces(garage, usual.spaces, routes.from(garage, entering), ways_out)
+  reached = routes.from(garage, entering)
+  lost = lost_spaces(garage, usual.spaces, reached, ways_out)
+  prove every space in usual.spaces {
+    lost.get(space.place) == loss_for(garage, space, is_served(garage, entering, space))
+  } by {
+    searches_give_loss(garage, entering, reached, ways_out, space)
+  }
 
   // A car that pulls out onto a junction may have a turn open to it that no other car has.
   leaving = usual.spaces
     .filter(space => not lost.has(space.place))
     .filter_map(space => space.departure(garage))
-  found = traps.find(garage, entering + leaving, ways_out)
-
-  WorkOrder {
+  spec entrances = entering
+  starts = entering + leaving
+  found = traps.find(garage, starts, ways_out)
+  planned = signs.plan(garage, ways_out)
+  order = WorkOrder {
     entrances_to_shut: bad_entrances(found).filter(place => not garage.closed.has(place)),
     no_entries: wrong_turns(found),
-    sign_changes: changes(usual.signs, signs.plan(garage, ways_out)),
+    sign_changes: changes(usual.signs, planned),
     lost,
   }
+
+  proof traps_fit_order(garage, starts, found, order)
+  proof drivers_fit_order(garage, ways_out, usual.spaces, entrances, starts, order)
+  proof changes_fit_plan(garage, usual.signs, planned, order.sign_changes)
+  proof plan_leads_from_spaces(garage, planned, usual.spaces)
+  order
 }
 
 fn bad_entrances(found: [Trap]) -> List<Place> {
+  claim every place: Place { result.has(place) == found.has(:bad_entrance(place)) }
+
   found.filter_map(trap => if trap is :bad_entrance(place) { place } else { none })
 }
 
 // The traps at one place are in the order of the drivers who meet them, so these need sorting.
 fn wrong_turns(found: [Trap]) -> List<NoEntry> {
+  claim every sign: NoEntry {
+    result.has(sign) == found.has(:wrong_turn(sign.place, sign.toward))
+  }
+
   found
     .filter_map(trap => if trap is :wrong_turn(place, toward) {
       NoEntry { place, toward }
@@ -66,8 +161,20 @@ fn wrong_turns(found: [Trap]) -> List<NoEntry> {
 
 // A closure adds no way into a junction, so each of `signs` has a usual one.
 fn changes(usual: Signs, signs: Signs) -> Map<Car, SignChange> {
+  claim lists_changes(usual, signs, result)
+
   var changed = Map<Car, SignChange>()
   for car, sign in signs {
+    invariant every other, change in changed {
+      signs.get(other) == change.sign
+        and usual.get(other) == change.usually
+        and change.sign != change.usually
+    }
+
+    invariant every other, planned in signs {
+      _rest.has(other) or changed.has(other) or usual.get(other) == planned
+    }
+
     usually = usual[car]
     if sign != usually { changed[car] = SignChange { sign, usually } }
   }
@@ -81,6 +188,16 @@ fn lost_spaces(
   reached: Visits,
   ways_out: Visits,
 ) -> Map<Place, Loss> {
+  proved require spaces.all_distinct(space => space.place)
+
+  claim every place, _ in result {
+    any space in spaces { space.place == place }
+  }
+
+  claim every space in spaces {
+    result.get(space.place) == loss_of(garage, space, reached, ways_out)
+  }
+
   var lost = Map<Place, Loss>()
   for space in spaces {
     if loss_of(garage, space, reached, ways_out) is some(loss) { lost[space.place] = loss }

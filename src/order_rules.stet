@@ -1,0 +1,86 @@
+// What it means to obey a work order. Only claims use these.
+part of work_order
+
+spec fn needs_shutting(garage: Garage, car: Car) -> Bool {
+  garage.plan.at(car.place) is :entrance
+    and not garage.closed.has(car.place)
+    and not can_exit(garage, car)
+}
+
+// The car has just come in, by an entrance that's neither closed nor shut.
+spec fn comes_in(garage: Garage, order: WorkOrder, car: Car) -> Bool {
+  garage.plan.at(car.place) is :entrance
+    and not garage.closed.has(car.place)
+    and not order.entrances_to_shut.has(car.place)
+}
+
+// The car has just come in, or has pulled out of a space that isn't lost.
+spec fn sets_off(garage: Garage, spaces: [Space], order: WorkOrder, car: Car) -> Bool {
+  opaque
+  comes_in(garage, order, car) or any space in spaces {
+    not order.lost.has(space.place) and space.departure(garage) == car
+  }
+}
+
+spec fn may_get_to_within(
+  garage: Garage,
+  no_entries: [NoEntry],
+  start: Car,
+  car: Car,
+  moves: Int,
+) -> Bool {
+  if moves < 0 { return false }
+  car == start or any from: Car {
+    any toward: Direction {
+      garage.drive(from, toward) == car
+        and not no_entries.has(NoEntry { place: from.place, toward })
+        and may_get_to_within(garage, no_entries, start, from, moves - 1)
+    }
+  }
+}
+
+// Permitted moves lead from `start` to `car`, and none of them passes a no entry sign.
+spec fn may_get_to(garage: Garage, no_entries: [NoEntry], start: Car, car: Car) -> Bool {
+  opaque
+  any moves: Int { may_get_to_within(garage, no_entries, start, car, moves) }
+}
+
+// A driver who obeys the order could be here.
+spec fn may_be_at(garage: Garage, spaces: [Space], order: WorkOrder, car: Car) -> Bool {
+  opaque
+  any start: Car {
+    sets_off(garage, spaces, order, start) and may_get_to(garage, order.no_entries, start, car)
+  }
+}
+
+// A driver who comes in and obeys the order can get to the square that the space opens onto.
+spec fn may_reach(garage: Garage, order: WorkOrder, space: Space) -> Bool {
+  opaque
+  space.opening is :toward(side) and any car: Car {
+    space.place.beside(side) == car.place and any start: Car {
+      comes_in(garage, order, start) and may_get_to(garage, order.no_entries, start, car)
+    }
+  }
+}
+
+// The move takes this driver from having a way out to having none.
+spec fn strands(garage: Garage, car: Car, sign: NoEntry) -> Bool {
+  opaque
+  car.place == sign.place
+    and can_exit(garage, car)
+    and garage.drive(car, sign.toward) is some(next)
+    and not can_exit(garage, next)
+}
+
+spec fn loss_for(garage: Garage, space: Space, is_reached: Bool) -> Loss? {
+  if garage.closed.has(space.place) { return :closed }
+  if not can_leave(garage, space) { return :cant_leave }
+  if is_reached { none } else { :can_still_leave }
+}
+
+// `posted` is the usual signs, changed just as listed.
+spec fn are_changed(usual: Signs, changes: Map<Car, SignChange>, posted: Signs) -> Bool {
+  every car: Car {
+    posted.get(car) == if changes.get(car) is some(change) { change.sign } else { usual.get(car) }
+  }
+}
