@@ -55,6 +55,12 @@ fn main() -> u8 {
   // Once the command line is accepted, nothing passes for a result unless it was surveyed.
   claim cli.read failed _ or result == 2 or survey.of called
 
+  // The output and the exit code are those of the one job that was done.
+  claim check_drawing.calls.size + plan_closure.calls.size <= 1
+  claim never uses Stdout except [cli.read, cli.report, check_drawing, plan_closure]
+  claim every check_drawing(_, _) returned exit_code { result == exit_code }
+  claim every plan_closure(_, _) returned exit_code { result == exit_code }
+
   options = cli.read<Options>("garage") catch e { return cli.report(e) }
   usual = options.usual else return check_drawing(options.file?.path(), options.spaces)
   if options.spaces {
@@ -98,6 +104,10 @@ type Unreadable { message: Text }
 
 // With two drawings, a mistake has to say which one it's in.
 fn read_drawing(file: Path?) -> Drawing {
+  claim if succeeds {
+    last drawing.parse returned parsed and identical(result, parsed)
+  }
+
   input = io.reader_or_stdin(file).read_all() catch e { fail Unreadable { message: "{e}" } }
   drawing.parse(input) catch mistake {
     name = if file is some(path) { "\"{path}\"" } else { "standard input" }
@@ -106,6 +116,52 @@ fn read_drawing(file: Path?) -> Drawing {
 }
 
 fn plan_closure(usual_file: Path, file: Path?) -> u8 {
+  // Drawings that can't be read or don't match give 2, and no output.
+  claim (result == 2) == (read_drawing failed _ or closure.closed_squares failed _)
+  claim if result == 2 { io.with_stdout never called }
+
+  // The usual drawing is surveyed just as it was drawn.
+  claim before closure.closed_squares(everyday, changed) {
+    any read_drawing(path) returned first { path == usual_file and identical(everyday, first) }
+      and last read_drawing(file) returned second
+      and identical(changed, second)
+  }
+
+  claim after closure.closed_squares(_, _) returned _ { survey.of called }
+  claim before survey.of(surveyed) {
+    last closure.closed_squares(everyday, _) returned _
+      and identical(surveyed.plan, everyday)
+      and surveyed.closed.is_empty()
+  }
+
+  // If it's all clear, the order is for that drawing with just the squares that differ closed.
+  claim after survey.of(_) returned findings { findings.is_all_clear() == work_order.of called }
+  claim before work_order.of(closed_garage, usual_findings) {
+    last closure.closed_squares(everyday, _) returned squares
+      and identical(closed_garage.plan, everyday)
+      and identical(closed_garage.closed, squares)
+      and last survey.of returned findings
+      and identical(usual_findings, findings)
+  }
+
+  // Unless output is lost, the usual drawing's report is printed if it has problems. Otherwise the
+  // order is, and the code says if there's an entrance to shut.
+  claim (result == 3) == io.with_stdout failed _
+  claim every survey.of(surveyed) returned findings {
+    result == 3
+      or findings.is_all_clear()
+      or (result == 1 and io.printed() == report.write(surveyed.plan, findings).bytes)
+  }
+
+  claim every closure.closed_squares(everyday, changed) returned _ {
+    every work_order.of(_, findings) returned to_do {
+      result == 3
+        or (result == (if to_do.entrances_to_shut.is_empty() { 0 } else { 1 })
+          and io.printed()
+            == report.write_order(everyday, changed, findings.spaces.size, to_do).bytes)
+    }
+  }
+
   usual = read_drawing(usual_file) catch e { return complain(bad_input_code, e.message) }
   drawn = read_drawing(file) catch e { return complain(bad_input_code, e.message) }
   closed = closure.closed_squares(usual, drawn) catch mismatch {

@@ -182,6 +182,16 @@ pub fn Garage.drive(self, car: Car, toward: Direction) -> Car? {
   }
 }
 
+// A closure only takes away, whatever is closed.
+pub proof fn closure_adds_no_move(usual: Garage, closed: Garage, car: Car, toward: Direction) {
+  require identical(closed.plan, usual.plan) and usual.closed.is_empty()
+
+  claim if closed.drive(car, toward) is some(next) { usual.drive(car, toward) == next }
+  claim if closed.pull_out(car.place, toward) is some(next) {
+    usual.pull_out(car.place, toward) == next
+  }
+}
+
 fn Garage.take_ramp(self, start: Place) -> Car? {
   landing = try @landings.get(start)
   far_end = try landing.place.beside(opposite(landing.heading))
