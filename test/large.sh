@@ -19,6 +19,17 @@ PYTHON
 test "$(head -n 1 out)" = '200 levels, 200,000 spaces, 200,000 usable.'
 test "$(grep -c 'from the west: straight on' out)" = 20000
 
+# A barrier on the ramp out of level 99 cuts the tower in half.
+sed '399s/>>\([^>]*\)$/>X\1/' tower.txt > cut.txt
+code=0
+"$PROGRAM" --usual tower.txt cut.txt > out || code=$?
+test "$code" = 1
+test "$(head -n 1 out)" = 'Usable spaces: 0 of 200,000.'
+test "$(grep -c 'from the west: no way out (usually straight on)' out)" = 10000
+test "$(grep -c 'from the space to the .*: no way out (usually turn' out)" = 20000
+test "$(grep -c "columns 2-501: cars can't leave" out)" = 200
+test "$(grep -c 'columns 2-501: cars can still leave' out)" = 200
+
 # Nothing but junctions, which has the most moves and signs for its size.
 python3 - > plaza.txt <<'PYTHON'
 print("Level 1")
@@ -28,6 +39,15 @@ PYTHON
 "$PROGRAM" plaza.txt > out
 test "$(grep -c '^    from the' out)" = $((4 * 300 * 299 + 1))
 test "$(grep -c 'no way out' out)" = 0
+
+# Closing its last row but one, all except the east end, leaves the last row a dead end to the west.
+python3 - > fenced.txt <<'PYTHON'
+rows = open("plaza.txt").read().splitlines()
+rows[299] = " " + "X" * 299 + "+"
+print("\n".join(rows))
+PYTHON
+"$PROGRAM" --usual plaza.txt fenced.txt > out
+test "$(grep 'no entry going' out)" = '  Level 1, line 301, column 301: no entry going west'
 
 # One lane through a very long row of junctions, which all take their direction from its two ends.
 python3 -c 'print("Level 1\nI>" + "+" * 50000 + ">O")' > row.txt
