@@ -1,13 +1,14 @@
 # Parking Garage Arrow Checker
 
-Reads a text drawing of a one-way parking garage. It lists the places where drivers would be trapped, the spaces that they can't reach or leave and the ramps that don't match, and says what the exit sign should read for every way into every junction.
+Reads a text drawing of a one-way parking garage. It lists the places where drivers would be trapped, the spaces that they can't reach or leave and the ramps that don't match, and says what the exit sign should read for every way into every junction. Given the everyday drawing too, it writes a work order for closing part of the garage.
 
 Build it with `stet build -o garage`, and then:
 
     ./garage examples/hospital.txt             # with no file, it reads standard input
     ./garage --spaces examples/hospital.txt    # also lists which side of each space is open
+    ./garage --usual examples/market.txt examples/market-closed.txt    # a work order for a closure
 
-It exits with 0 if all is well, 1 if it lists any problem, 2 if the drawing or the command line can't be read, and 3 if the report couldn't be written. If a pipe's reader stops early, as `head` does, it ends quietly with 141.
+It exits with 0 if all is well, 1 if it lists any problem, 2 if the drawing or the command line can't be read, and 3 if the report couldn't be written. For `--usual`, see "A work order for a closure". If a pipe's reader stops early, as `head` does, it ends quietly with 141.
 
 ## An example
 
@@ -97,7 +98,62 @@ Begin each level with a line such as `Level 1` or `Level Roof`. Text after `//` 
 - **Ramps that may be closed.** Take an end that has a barrier beside it, no arrow pointing into it, and just one arrow pointing away. If the square to that arrow's left or right is an arrow pointing into it, or a barrier, it may be another lane's bend, with the ramp's own arrow under the barrier beside the end. So nobody is sent onto the ramp, and it's listed as "may be closed", unless it's listed for not having two ends on different levels, or for an unclear end. This can list a ramp that's really open. If it does, draw that end a square further from the other lane or the barriers. It never applies to an end with no barrier beside it, so closing one of two ramps that lie side by side leaves the other open.
 - **Spaces.** A `P` opens onto the lane that it touches. If it touches several, as at the end of a row, it opens the same way as a space next to it whose side is plain. If that doesn't settle it, the space is listed as unclear, and you can draw `N`, `E`, `S` or `W` in its place.
 
-## Closing part of a garage
+## A work order for a closure
+
+Copy the everyday drawing, mark what's closed in the copy, and run `./garage --usual USUAL FILE`. Only two differences are allowed, and each closes its square:
+
+- `X` over a lane, junction, space, entrance, exit or ramp's end. Over a wall it does nothing.
+- `#`, `.`, a blank or nothing in place of a space.
+
+Both drawings need the same level names, in any case, in the same order. Squares are matched by column and by row below their level's heading, so the line numbers may differ.
+
+Nothing is guessed. Which way spaces open, which rows of junctions are one-way and how ramps match all come from the usual drawing. The permitted moves are the usual ones, less those that start on, end on or pass through a closed square.
+
+examples/market-closed.txt is examples/market.txt with three squares closed:
+
+```
+// The west aisle is being painted, and so are two spaces.
+Level 1
+  ##PPPPPPP
+I>+>>>>>>>>v
+  vPPPPPPPPv
+  XPPPPPPPPv
+  +>>>>>>>>v
+  vPPPPPPPPv
+  vPPPPPPPPv
+O<<<<<<<<<<<
+```
+
+Its work order:
+
+```
+Usable spaces: 23 of 41.
+
+No entry signs
+  Level 1, line 4, column 3: no entry going south
+
+Signs to change
+  Level 1, line 4, column 3
+    from the west: straight on (usually turn right)
+
+Spaces lost
+  Level 1, line 3, columns 3-4: closed
+  Level 1, line 6, columns 4-11: cars can still leave
+  Level 1, line 8, columns 4-11: cars can still leave
+```
+
+Names, lines and columns are those of FILE. There are up to four sections:
+
+1. **Entrances to shut.** Each entrance that isn't closed, but leads to no exit.
+2. **No entry signs.** Each move from a junction or an entrance that takes a driver from having a way out to having none, if a driver who obeys the order could meet it after coming in or leaving a usable space.
+3. **Signs to change.** The exit signs that differ from the usual ones, where "no way out" counts as a sign. One is left out if its junction, or the square that it's approached from, is closed.
+4. **Spaces lost.** Each space that's closed, or that a driver who obeys the order can't both reach and leave. Empty those that say `closed` or `cars can't leave` beforehand.
+
+The closure is meant, so the exit code is 1 only if there's an entrance to shut, and otherwise 0. It's 2, with no output, if either drawing can't be read, if they differ in any other way, or if `--spaces` is given too. If the usual drawing has problems, its ordinary report is printed in place of the order, and the code is 1. A failed write gives 3, as ever.
+
+## Closing part of a garage without `--usual`
+
+With one drawing, the checker has to guess what's under each barrier. The same goes for any barriers in the usual drawing itself.
 
 **Check the drawing before you add barriers,** and again afterwards. `X` is the only symbol for a barrier, and it doesn't say what's under it or which way that ran. So it can hide a mistake:
 
@@ -120,14 +176,24 @@ These are proved, for every drawing once it has been read. They're about the fin
 - **Spaces.** Every space is judged once, by the open side that "Drawing a garage" gives it. It's usable exactly when permitted moves lead to its lane from an entrance, and from it to an exit. Drawing barriers over lanes never changes which side is open.
 - **Signs.** Following the arrows and the exit signs from any usable space reaches an exit, so it never loops. There's a sign for every way into a junction, from a lane or a space, and for nothing else. It says "no way out" exactly when there's none, and otherwise the signs get the driver out in the fewest moves. A left or right turn is the driver's own.
 - **Traps.** A wrong turn, a dead end or an entrance with no way out is listed exactly when a driver could meet it, after coming in by an entrance or pulling out of a space that can be reached. If no trap is listed, an exit can be reached from anywhere that a driver can get to before parking.
-- **The exit code.** Once the command line is accepted, the drawing is checked or the code is 2. A write that fails, other than to a closed pipe, gives 3. Otherwise the report is printed, and the code is 0 if it lists no gap, unmatched ramp, trap or unusable space, and 1 if it lists any. So a garage that gets 0 has an entrance, every ramp matches, every space is usable and nobody who drives in is trapped. A drawing with a mistake in it gives 2.
+- **The exit code, without `--usual`.** Once the command line is accepted, the drawing is checked or the code is 2. A write that fails, other than to a closed pipe, gives 3. Otherwise the report is printed, and the code is 0 if it lists no gap, unmatched ramp, trap or unusable space, and 1 if it lists any. So a garage that gets 0 has an entrance, every ramp matches, every space is usable and nobody who drives in is trapped. A drawing with a mistake in it gives 2.
 
-These are only tested, by examples and by comparing the printed report with an independent model on random garages:
+And with `--usual`:
+
+- **Comparing.** The drawings are refused exactly when their levels differ, or a square differs in a way that isn't allowed, and the square that's picked out is the first such. Otherwise the closed squares are exactly those that differ, other than walls.
+- **A closure only takes away.** The moves are exactly the usual drawing's, less those that start on, end on or pass through a closed square. Nobody pulls out of a closed space, or onto a closed square.
+- **Getting out.** With the usual signs changed just as listed, following them from any usable space, or one whose cars can still leave, reaches an exit, so it never loops.
+- **Obeying the order.** A driver who comes in or leaves a usable space, and obeys the order, always has a way out. From the entrances that stay open, every space that isn't lost can be reached, and it can be left. No "no entry" sign bars a move that has a way out.
+- **The sections.** The entrances to shut, the no entry signs and the spaces lost, with their reasons, are exactly those described above. Each sign to change is for a way into a junction that's still open, and gives the usual sign, which differs. Once they're changed, every such way in says "no way out" exactly when there's none, and otherwise gets the driver out in the fewest moves.
+- **The exit code.** Drawings that can't be read or are refused give 2, and no output. A write that fails, other than to a closed pipe, gives 3. Otherwise, if the usual drawing has problems, just its report is printed and the code is 1. If it has none, just the work order is printed, and the code is 1 if there's an entrance to shut, and 0 if not.
+
+These are only tested, by examples and by comparing the printed report or work order with an independent model on random garages and closures:
 
 - reading the drawing: which symbol is which, which line and column it's in, that no row is lost, and which drawings are refused
 - putting the findings into words, such as that a left turn is printed as "turn left", and that each finding and sign is printed, with the right level, line and column
+- a work order's count of usable spaces, the order of its lines, how runs are joined, and that its names and lines are those of FILE
 - which lanes and junctions "Gaps in the drawing" lists as having nothing leading into them
-- which turn a sign takes when two ways out are equally short
+- which turn a sign takes when two ways out are equally short, and so whether that sign has to change
 - that the command finishes without a crash, even on damaged input and very large garages
 
-`--help`, and the exit code for a bad command line, a missing file or a closed pipe, are tested by examples alone. No rule is left to a check at run time.
+`--help`, the wording of errors, and the exit code for a bad command line, a missing file or a closed pipe, are tested by examples alone. No rule is left to a check at run time.

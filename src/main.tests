@@ -197,6 +197,17 @@ test "the example in README.md" with scenarios {
   })
 }
 
+const market: [u8] = embed "../examples/market.txt"
+const market_closed: [u8] = embed "../examples/market-closed.txt"
+const market_order: [u8] = embed "../examples/market-closed.order"
+
+test "the work order in README.md" with scenarios {
+  scenarios.run(main, autostart: false, files: [("usual.txt", market.utf8_lossy())], () => {
+    expect run_command("--usual usual.txt", input: market_closed.utf8_lossy())
+      == CommandResult { stdout: market_order.utf8_lossy() }
+  })
+}
+
 test "input that can't be read gives no report, and exits with 2" with scenarios {
   with_tool(() => {
     expect run_command("x")
