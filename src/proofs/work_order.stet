@@ -42,7 +42,6 @@ proof fn way_out_leads_back(garage: Garage, ways_out: Visits, from: Car, to: Car
   claim if can_move(garage, from, to) and can_exit(garage, to) { can_exit(garage, from) }
 
   if can_move(garage, from, to) and ways_out.get(to) is some(visit) {
-    prove can_exit_within(garage, to, visit.steps)
     prove can_exit_within(garage, from, visit.steps + 1)
   }
 }
@@ -86,6 +85,8 @@ proof fn obeying_within(
       way_out_leads_back(garage, ways_out, from, car)
       routes.arrivals_have_a_start(garage, starts)
       prove can_get_to(garage, start, from)
+
+      // The driver has got this far, so a move that would strand them has a sign.
       prove if can_exit(garage, from) and not can_exit(garage, car) {
         strands(garage, from, NoEntry { place: from.place, toward })
       }
@@ -190,12 +191,6 @@ proof fn plan_leads_from_spaces(garage: Garage, planned: Signs, spaces: [Space])
       any moves: Int { leads_out_within(garage, planned, car, moves) }
     }
   }
-
-  prove every space in spaces {
-    if space.departure(garage) is some(car) {
-      garage.plan.at(car.place) is :arrow(_) or can_come_in(garage, car)
-    }
-  }
 }
 
 proof fn searches_give_loss(
@@ -242,13 +237,6 @@ proof fn traps_fit_order(garage: Garage, starts: [Car], found: [Trap], order: Wo
   }
 
   prove every car: Car {
-    every sign: NoEntry {
-      strands(garage, car, sign)
-        == (garage.can_hold(car) and is_trap_for(garage, car, :wrong_turn(sign.place, sign.toward)))
-    }
-  }
-
-  prove every car: Car {
     every other: Car {
       if garage.plan.at(car.place) is :entrance and other.place == car.place {
         can_exit(garage, car) == can_exit(garage, other)
@@ -256,14 +244,6 @@ proof fn traps_fit_order(garage: Garage, starts: [Car], found: [Trap], order: Wo
     }
   } by {
     entrance_is_alike(garage, car, other)
-  }
-
-  prove every car: Car {
-    if needs_shutting(garage, car) {
-      can_arrive_within(garage, starts, car, 0)
-        and can_arrive(garage, starts, car)
-        and is_trap_for(garage, car, :bad_entrance(car.place))
-    }
   }
 }
 
@@ -314,8 +294,6 @@ proof fn drivers_fit_order(
 
   prove every car: Car {
     comes_in(garage, order, car) == (entering.has(car) and can_exit(garage, car))
-  } by {
-    if entering.has(car) { entrance_is_alike(garage, car, car) }
   }
 
   prove every car: Car {
