@@ -2,7 +2,8 @@
 
 ## Open questions about the spec
 
-None.
+- **Is it right that `--keep-signs` sometimes lists a sign that still points to a way out?** Its ticket says to leave every such sign alone. But the signs further on may bring drivers straight back to it, and they'd go round forever, against rules 1 and 11. So that sign is still listed. README.md has an example.
+- **Should that also go for a circle that the signs lead into from no space?** Rule 11 only speaks of spaces. It's broken all the same, since a driver who finds nowhere to park, or takes a wrong turn, follows the exit signs too.
 
 ## Rules that must always hold
 
@@ -16,8 +17,10 @@ None.
 8. A drawing gets exit code 0 only if its whole report was written, and lists no problem. A work order gets 0 only if all of it was written, and it has no entrance to shut.
 9. Putting more barriers on lanes never opens a ramp that was closed, or was listed as "may be closed".
 10. A closure only takes away: with `--usual`, I'm never sent onto a closed square, or a way that the usual drawing forbids.
-11. With the usual signs changed just as the work order lists, following them from any usable space, or one whose cars can still leave, gets me out without looping.
+11. With the usual signs changed just as the work order lists, following them from any usable space, or one whose cars can still leave, gets me out without looping. That holds with `--keep-signs` too.
 12. If I drive in and obey the work order, I'm never trapped, and can reach every space that isn't listed as lost.
+13. `--keep-signs` only takes lines out of "Signs to change". It adds none, and alters nothing else in my work order.
+14. Without `--keep-signs`, no sign is left alone for having a way out: each one shows a shortest way.
 
 ## Other rules
 
@@ -49,3 +52,8 @@ With `--usual`:
 - A barrier in the usual drawing has to be in the main one too, since a closure can't open anything.
 - A row that's missing from the end of a level is given by the line that it would have, with its own level's name, even if the next level has that line. Reading order goes by level first.
 - The usual drawing is read first, so if neither can be read, the error names that one. Only the main drawing can come from standard input, and an error then calls it "standard input".
+
+With `--keep-signs`:
+
+- Of the signs that would make a circle, the one that's listed is the nearest to an exit, or the last in reading order if they're equally near. If that makes a new circle, the same goes for that one. So no listed sign could be left alone by itself, though another choice might list fewer in all.
+- Without `--usual`, it's refused before any drawing is read.
