@@ -2,6 +2,7 @@
 part order_rules, proofs/work_order
 
 import ./grid { Car, Direction, Place }
+import ./kept_signs
 import ./parking { Space, can_leave }
 import ./roads { Garage }
 import ./routes {
@@ -136,6 +137,21 @@ pub fn of(garage: Garage, usual: Survey) -> WorkOrder {
   proof changes_fit_plan(garage, usual.signs, planned, order.sign_changes)
   proof plan_leads_from_spaces(garage, planned, usual.spaces)
   order
+}
+
+// Takes the signs that can be left alone out of an order that `of` made.
+pub fn keep_signs(garage: Garage, usual: Signs, order: WorkOrder) -> WorkOrder {
+  planned = kept_signs.plan(garage, usual, with_changes(usual, order.sign_changes))
+  WorkOrder {
+    ..order,
+    sign_changes: order.sign_changes.filter((car, change) => planned.get(car) != change.usually),
+  }
+}
+
+fn with_changes(usual: Signs, sign_changes: Map<Car, SignChange>) -> Signs {
+  var posted = copy usual
+  for car, change in sign_changes { posted[car] = change.sign }
+  posted
 }
 
 fn bad_entrances(found: [Trap]) -> List<Place> {

@@ -57,3 +57,64 @@ test "only the signs that differ are listed, and none for coming from a closed s
   ])
   expect order_for(["I>+O", "..v", "..O"], ["I>+O", "..X", "..O"]).sign_changes.is_empty()
 }
+
+// Returns the cars whose signs are listed in the whole order, and those that `keep_signs` leaves.
+fn changes_for(usual_rows: [Str], rows: [Str]) -> (List<Car>, List<Car>) {
+  usual = garage_of(usual_rows)
+  garage = usual.with_closed(closure.closed_squares(usual.plan, garage_of(rows).plan))
+  order = order_for(usual_rows, rows)
+  (order.sign_changes.keys(), keep_signs(garage, survey.of(usual).signs, order).sign_changes.keys())
+}
+
+// Here X is drawn over the arrow before an exit.
+fn changes_with_exits_barred(rows: [Str]) -> (List<Car>, List<Car>) {
+  usual = rows.map(row => row.replace("X", ">"))
+  changes_for(usual.map(row => row[..]), rows)
+}
+
+test "a sign is kept if its way is only longer, for drivers from a lane or a space" {
+  rows = ["..P", "I>++XO", "..vv", "..vv", "..vv", "..Ov", "...O"]
+  expect changes_with_exits_barred(rows)
+    == ([car_at(3, 3, :east), car_at(3, 3, :south), car_at(3, 4, :east)], [car_at(3, 4, :east)])
+}
+
+test "a sign isn't kept if it points at a closed square, or down a lane with no way out" {
+  lane = each("I>+XO", "I>+>XO")
+  expect changes_with_exits_barred([lane, "..v", "..v", "..v", "..O"]).1 == [car_at(2, 3, :east)]
+}
+
+test "a sign that has to say that there's no way out isn't kept" {
+  expect changes_with_exits_barred(["I>+>XO"]).1 == [car_at(2, 3, :east)]
+}
+
+test "a sign isn't kept if the signs would bring drivers back to it, with or without spaces" {
+  rows = [each(".PP", ""), "I>>+>+XO", "..^v.v", "..^v.v", "..^v.v", "..^v.v", "..^O.v", "..^<<<"]
+  expect changes_with_exits_barred(rows).1 == [car_at(3, 4, :east), car_at(3, 6, :east)]
+}
+
+test "a sign is kept if drivers come back to its junction by another way in" {
+  rows = ["..v<<", "..v.^", "I>+>+XO", "..v", "..v", "..v", "..v", "..O"]
+  (changed, still_changed) = changes_with_exits_barred(rows)
+  expect changed == [car_at(4, 3, :east), car_at(4, 3, :south), car_at(4, 5, :east)]
+  expect still_changed == [car_at(4, 3, :south), car_at(4, 5, :east)]
+}
+
+test "only the sign nearest an exit is changed on a circle, and none that leads into it" {
+  rows = [
+    "I+>>+>+>+XO",
+    ".v.^v.v.v",
+    ".v.^v.v.v",
+    ".v.^v.v.v",
+    ".v.^v.v.v",
+    ".v.^v.v.v",
+    ".v.^v.v.v",
+    ".v.^v.v.v",
+    ".v.^v.O.v",
+    ".v.^O...v",
+    ".v.^<<<<<",
+    ".O",
+  ]
+  (changed, still_changed) = changes_with_exits_barred(rows)
+  expect changed == [2, 5, 7, 9].map(column => car_at(2, column, :east))
+  expect still_changed == [car_at(2, 7, :east), car_at(2, 9, :east)]
+}
