@@ -1,4 +1,4 @@
-// garage [--spaces | --usual USUAL] [FILE]
+// garage [--spaces | --usual USUAL [--keep-signs]] [FILE]
 //
 // This is the only module that reads or prints.
 import cli
@@ -30,6 +30,7 @@ data Options {
   file: cli.FileOrDash?,  // the drawing, or standard input if it's left out
   spaces: Bool,           // also list every space, with the side that opens onto its lane
   usual: cli.File?,       // the everyday drawing, to get a work order for what FILE closes
+  keep_signs: Bool,       // with --usual, leave a sign alone if it still leads to a way out
 }
 
 Options is cli.Cli { file as "FILE", usual as "--usual USUAL" }
@@ -59,15 +60,19 @@ fn main() -> u8 {
   claim check_drawing.calls.size + plan_closure.calls.size <= 1
   claim never uses Stdout except [cli.read, cli.report, check_drawing, plan_closure]
   claim every check_drawing(_, _) returned exit_code { result == exit_code }
-  claim every plan_closure(_, _) returned exit_code { result == exit_code }
+  claim every plan_closure(_, _, _) returned exit_code { result == exit_code }
 
   options = cli.read<Options>("garage") catch e { return cli.report(e) }
+  if options.keep_signs and options.usual is none {
+    return cli.report(cli.invalid("garage", "--keep-signs can only be used with --usual"))
+  }
+
   usual = options.usual else return check_drawing(options.file?.path(), options.spaces)
   if options.spaces {
     return cli.report(cli.invalid("garage", "--spaces can't be used with --usual"))
   }
 
-  plan_closure(usual.path(), options.file?.path())
+  plan_closure(usual.path(), options.file?.path(), options.keep_signs)
 }
 
 fn check_drawing(file: Path?, lists_spaces: Bool) -> u8 {
@@ -115,7 +120,7 @@ fn read_drawing(file: Path?) -> Drawing {
   }
 }
 
-fn plan_closure(usual_file: Path, file: Path?) -> u8 {
+fn plan_closure(usual_file: Path, file: Path?, keeps_signs: Bool) -> u8 {
   // Drawings that can't be read or don't match give 2, and no output.
   claim (result == 2) == (read_drawing failed _ or closure.closed_squares failed _)
   claim if result == 2 { io.with_stdout never called }
@@ -175,7 +180,9 @@ fn plan_closure(usual_file: Path, file: Path?) -> u8 {
     return complain(exit_code, "the usual drawing has problems, so mend it first")
   }
 
-  order = work_order.of(garage.with_closed(closed), found)
+  during = garage.with_closed(closed)
+  var order = work_order.of(during, found)
+  if keeps_signs { order = work_order.keep_signs(during, found.signs, order) }
   text = report.write_order(garage.plan, drawn, found.spaces.size, order)
   print(text, if order.entrances_to_shut.is_empty() { 0 } else { problems_found_code })
 }

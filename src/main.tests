@@ -663,3 +663,200 @@ test "--spaces is refused with --usual, and --help shows both" with scenarios {
     expect run_command("--help").stdout.contains("--usual USUAL")
   })
 }
+
+// Runs --keep-signs with the main drawing in a file, and again with it on standard input.
+fn expect_with_signs_kept(usual: Str, drawn: Str, expected: CommandResult) {
+  scenarios.run(
+    main,
+    autostart: false,
+    files: [("usual.txt", usual), ("closed.txt", drawn)],
+    () => {
+      expect run_command("--usual usual.txt --keep-signs closed.txt") == expected
+      expect run_command("--keep-signs --usual usual.txt", input: drawn) == expected
+    },
+  )
+}
+
+test "--keep-signs leaves out a junction whose sign only leads a longer way" with scenarios {
+  drawn = """
+    Level G
+    ...PPPPP
+    I>+>>>>>v
+    ..vPPPPPv
+    ..vPPPPPv
+    ..+>>>>>v
+    ..X.....v
+    O<<<<<<<<
+    """
+  expect_with_signs_kept(ring, drawn, CommandResult {
+    stdout: """
+      Usable spaces: 15 of 15.
+
+      Signs to change
+        Level G, line 6, column 3
+          from the north: turn left (usually straight on)
+
+      """,
+  })
+}
+
+test "--keep-signs still lists a sign that points down a lane with no way out" with scenarios {
+  drawn = """
+    Level G
+    ...PPPPP
+    I>+>>>>>v
+    ..vPPPPPv
+    ..XPPPPPv
+    ..+>>>>>v
+    ..v.....v
+    O<<<<<<<<
+    """
+  expect_with_signs_kept(ring, drawn, CommandResult {
+    stdout: """
+      Usable spaces: 10 of 15.
+
+      No entry signs
+        Level G, line 3, column 3: no entry going south
+
+      Signs to change
+        Level G, line 3, column 3
+          from the west: straight on (usually turn right)
+
+      Spaces lost
+        Level G, line 5, columns 4-8: cars can still leave
+
+      """,
+  })
+}
+
+test "--keep-signs leaves alone several signs in a row, and one for a space" with scenarios {
+  drawn = """
+    Level G
+    ..P.PPP
+    I>+>>>>>v
+    ..v.....v
+    I>+>>>>>v
+    ..v.....v
+    ..+>>>>>v
+    ..X.....v
+    O<<<<<<<<
+    """
+  expect_with_signs_kept(drawn.replace("X", "v"), drawn, CommandResult {
+    stdout: """
+      Usable spaces: 4 of 4.
+
+      Signs to change
+        Level G, line 7, column 3
+          from the north: turn left (usually straight on)
+
+      """,
+  })
+}
+
+test "--keep-signs leaves a sign alone whose way is by another level" with scenarios {
+  drawn = """
+    Level G
+    .PP.PPPP
+    I>>+>>>>>>>>O
+    ...v
+    ...a
+    Level 1
+    .PP
+    a>>+XO
+    ...v.PPPPPPPP
+    ...>>>>>>>>>>>>>>O
+    """
+  expect_with_signs_kept(drawn.replace("X", ">"), drawn, CommandResult {
+    stdout: """
+      Usable spaces: 16 of 16.
+
+      Signs to change
+        Level 1, line 8, column 4
+          from the west: turn right (usually straight on)
+
+      """,
+  })
+}
+
+test "--keep-signs leaves a sign alone whose way is to another exit" with scenarios {
+  drawn = """
+    Level G
+    .PP.S
+    I>>>+>+XO
+    ....v.v
+    ....v.v
+    ....v.v
+    ....v.v
+    ....O.v
+    ......v
+    ......O
+    """
+  expect_with_signs_kept(drawn.replace("X", ">"), drawn, CommandResult {
+    stdout: """
+      Usable spaces: 3 of 3.
+
+      Signs to change
+        Level G, line 3, column 7
+          from the west: turn right (usually straight on)
+
+      """,
+  })
+}
+
+test "--keep-signs still lists \"no way out\", and an entrance to shut still gives 1"
+    with scenarios {
+  drawn = """
+    Level G
+    ...PPPPP
+    I>+>>>>>v
+    ..v.....v
+    ..+>>>>>v
+    ..X.....v
+    O<<<<<<<<
+    Level 1
+    .PP
+    I>+>>X
+    """
+  expect_with_signs_kept(drawn.replace(">X", ">O").replace("X", "v"), drawn, CommandResult {
+    exit_code: 1,
+    stdout: """
+      Usable spaces: 5 of 7.
+
+      Entrances to shut
+        Level 1, line 10, column 1
+
+      Signs to change
+        Level G, line 5, column 3
+          from the north: turn left (usually straight on)
+        Level 1, line 10, column 3
+          from the west: no way out (usually straight on)
+          from the space to the north: no way out (usually turn left)
+
+      Spaces lost
+        Level 1, line 9, columns 2-3: cars can't leave
+
+      """,
+  })
+}
+
+test "--keep-signs makes no difference if the drawings are refused, or the usual one has problems"
+    with scenarios {
+  (usual, drawn, exit_code) = each(("I>O", "I<O", 2), ("I>O", "?", 2), ("I>", "IX", 1))
+  scenarios.run(main, autostart: false, files: [("usual.txt", "Level 1\n{usual}")], () => {
+    result = run_command("--usual usual.txt --keep-signs", input: "Level 1\n{drawn}")
+    expect result == run_command("--usual usual.txt", input: "Level 1\n{drawn}")
+    expect result.exit_code == exit_code
+  })
+}
+
+test "--keep-signs is refused without --usual, and --help shows it" with scenarios {
+  arguments = each("garage.txt", "--spaces garage.txt", "missing.txt")
+  with_tool(() => {
+    expect run_command("--keep-signs {arguments}") == CommandResult {
+      exit_code: 2,
+      stderr: "garage: --keep-signs can only be used with --usual (see --help)\n",
+    }
+
+    expect run_command("--help").stdout.contains("--keep-signs")
+  })
+}

@@ -140,12 +140,10 @@ pub fn of(garage: Garage, usual: Survey) -> WorkOrder {
 }
 
 // Takes the signs that can be left alone out of an order that `of` made.
-pub fn keep_signs(garage: Garage, usual: Signs, order: WorkOrder) -> WorkOrder {
+pub fn keep_signs(garage: Garage, usual: Signs, take order: WorkOrder) -> WorkOrder {
   planned = kept_signs.plan(garage, usual, with_changes(usual, order.sign_changes))
-  WorkOrder {
-    ..order,
-    sign_changes: order.sign_changes.filter((car, change) => planned.get(car) != change.usually),
-  }
+  order.sign_changes.retain((car, change) => planned.get(car) != change.usually)
+  order
 }
 
 fn with_changes(usual: Signs, sign_changes: Map<Car, SignChange>) -> Signs {
