@@ -91,9 +91,9 @@ fn remarks(report: Str, title: Str) -> List<(Spot, Text)> {
 
 fn side_named_in(text: Str) -> Step? { compass.first_where(point => text.contains(point.0))?.1 }
 
-fn printed_signs(report: Str) -> Map<Driver, Text> {
+fn printed_signs(report: Str, title: Str = "Exit signs") -> Map<Driver, Text> {
   var signs = Map<Driver, Text>(), spot: Spot = (0, 0)
-  for line in lines_under(report, "Exit signs") {
+  for line in lines_under(report, title) {
     if line.cut_text(": ") is (from, some(words)) {
       signs[Driver { spot, facing: back(side_named_in(from) else panic("no side")) }] = words
     } else {
@@ -422,12 +422,14 @@ fn random_closure(seed: u64) -> (Page, Page)? {
   (usual, drawn)
 }
 
-fn order_on(usual: Page, drawn: Page) -> Text {
+fn order_on(usual: Page, drawn: Page, keeps_signs: Bool = false) -> Text {
   garage = Garage(drawing.parse(usual.lines.join("\n")))
   plan = drawing.parse(drawn.lines.join("\n"))
   found = survey.of(garage)
   expect found.is_all_clear()
-  order = work_order.of(garage.with_closed(closure.closed_squares(garage.plan, plan)), found)
+  during = garage.with_closed(closure.closed_squares(garage.plan, plan))
+  var order = work_order.of(during, found)
+  if keeps_signs { order = work_order.keep_signs(during, found.signs, order) }
   write_order(garage.plan, plan, found.spaces.size, order)
 }
 
@@ -528,4 +530,132 @@ test "the random closures have enough going on in them" {
   }
 
   expect closed_ramps > 20
+}
+
+// Blocks of one-way streets with several exits, some of them closed. Signs that are left alone
+// often make a circle here, which they seldom do in the other random garages.
+fn random_blocks(seed: u64) -> (Page, Page)? {
+  var rng = random.new(seed), lines: List<Text> = ["Level 1"]
+  for row in 0..11 {
+    var line = ""
+    for column in 0..11 {
+      is_edge = row is 0 | 10 or column is 0 | 10
+      choices = match (row % 2, column % 2) {
+        (1, 1) => "+"
+        (0, 0) => "P.."
+        _ if is_edge => "IO...."
+        (1, _) => "<<<>>>+"
+        else => "^^^vvv+"
+      }
+
+      line.add("{Char(choices[rng.below(choices.size)])}")
+    }
+
+    lines.push(line)
+  }
+
+  var usual = try mended(Page { lines })
+  var drawn = copy usual
+  for spot in usual.spots_of("O") {
+    if rng.below(3) == 0 { continue }
+    draw_over(edit drawn, spot, 'X')
+    usual.closed.add(spot)
+  }
+
+  (usual, drawn)
+}
+
+fn go_by_sign(page: Page, driver: Driver, words: Str) -> Driver? {
+  page.go(driver, match words {
+    "straight on" => driver.facing
+    "turn left" => to_left(driver.facing)
+    "turn right" => back(to_left(driver.facing))
+    else => return none
+  })
+}
+
+fn goes_in_circles(page: Page, signs: Map<Driver, Text>, start: Driver) -> Bool {
+  var driver = start, seen = Set<Driver>()
+  while seen.add(driver) {
+    words = if page.at(driver.spot) == '+' { signs[driver][..] } else { "straight on" }
+    driver = go_by_sign(page, driver, words) else return false
+  }
+
+  true
+}
+
+fn without_sign_changes(order: Str) -> List<Str> {
+  order.trim().split_text("\n\n").filter(section => not section.starts_with("Signs to change"))
+}
+
+// Returns how many signs were left alone, and how many more would have been but for circles.
+fn check_kept_signs(page: Page, drawn: Page) -> (Int, Int) {
+  (whole, order) = (order_on(page, drawn), order_on(page, drawn, keeps_signs: true))
+  (changes, listed) =
+    (printed_signs(whole, "Signs to change"), printed_signs(order, "Signs to change"))
+
+  // Lines are only taken out.
+  expect without_sign_changes(order) == without_sign_changes(whole)
+  var expected = List<Text>()
+  for driver, words in changes {
+    if not listed.has(driver) { continue }
+    expected.push_unique(label_on(page, driver.spot))
+    expected.push("{comes_from(page, driver)}: {words}")
+  }
+
+  expect lines_under(order, "Signs to change").join("\n") == expected.join("\n")
+
+  // `simple` is what the signs would be if all that point to a way out were left alone.
+  usual = printed_signs(report_on(page))
+  var posted = copy usual, simple = copy usual, avoidable = List<Driver>()
+  for driver, _ in changes {
+    if listed.has(driver) { posted[driver] = best_sign(page, driver) }
+    if go_by_sign(page, driver, usual[driver]) is some(next)
+        and page.moves_to_exit(next) is not none {
+      if listed.has(driver) { avoidable.push(driver) }
+    } else {
+      expect listed.has(driver)
+      simple[driver] = best_sign(page, driver)
+    }
+  }
+
+  if not changes.any((driver, _) => goes_in_circles(page, simple, driver)) {
+    expect posted == simple
+  }
+
+  for driver in avoidable {
+    var one_more = copy posted
+    one_more[driver] = usual[driver]
+    expect goes_in_circles(page, one_more, driver)
+  }
+
+  from_spaces = page.spots_of("PNESW").filter_map(space => page.leave(space))
+  for driver in from_spaces + changes.keys() {
+    if page.moves_to_exit(driver) is not none {
+      expect follow_signs(page, posted, driver) is not none
+    }
+  }
+
+  (changes.size - listed.size, avoidable.size)
+}
+
+test "a sign is left alone if it points to a way out, unless drivers would go in circles" (
+  seed: u64,
+) {
+  for (usual, drawn) in [random_closure(seed), random_blocks(seed)].filter_map(pages => pages) {
+    _ = check_kept_signs(usual, drawn)
+  }
+}
+
+test "the random blocks have enough signs to leave alone, and enough circles" {
+  var kept = 0, with_circles = 0, with_several = 0
+  for seed in 0..300 {
+    (usual, drawn) = random_blocks(u64(seed)) else continue
+    (left_alone, circles) = check_kept_signs(usual, drawn)
+    kept += left_alone
+    if circles > 0 { with_circles += 1 }
+    if circles > 1 { with_several += 1 }
+  }
+
+  expect kept > 300 and with_circles > 20 and with_several > 5
 }
