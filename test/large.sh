@@ -30,6 +30,12 @@ test "$(grep -c 'from the space to the .*: no way out (usually turn' out)" = 200
 test "$(grep -c "columns 2-501: cars can't leave" out)" = 200
 test "$(grep -c 'columns 2-501: cars can still leave' out)" = 200
 
+# None of those signs can be left alone.
+code=0
+"$PROGRAM" --usual tower.txt --keep-signs cut.txt > kept || code=$?
+test "$code" = 1
+cmp out kept
+
 # Nothing but junctions, which has the most moves and signs for its size.
 python3 - > plaza.txt <<'PYTHON'
 print("Level 1")
@@ -48,8 +54,24 @@ print("\n".join(rows))
 PYTHON
 "$PROGRAM" --usual plaza.txt fenced.txt > out
 test "$(grep 'no entry going' out)" = '  Level 1, line 301, column 301: no entry going west'
+"$PROGRAM" --usual plaza.txt --keep-signs fenced.txt > kept
+test "$(grep -c usually kept)" -lt "$(grep -c usually out)"
+test "$(grep -c ': no way out' kept)" = "$(grep -c ': no way out' out)"
 
 # One lane through a very long row of junctions, which all take their direction from its two ends.
 python3 -c 'print("Level 1\nI>" + "+" * 50000 + ">O")' > row.txt
 "$PROGRAM" row.txt > out
 test "$(grep -c '^    from the' out)" = 50000
+
+# With the east exit closed, half of these signs point into the same very long way round.
+python3 - > comb.txt <<'PYTHON'
+print("Level 1")
+print("I>" + "+>" * 50000 + "O")
+print(".." + "v." * 50000)
+print("O" + "<<" * 50000)
+PYTHON
+sed 's/>O/XO/' comb.txt > long_way.txt
+"$PROGRAM" --usual comb.txt long_way.txt > out
+test "$(grep -c usually out)" = 25001
+"$PROGRAM" --usual comb.txt --keep-signs long_way.txt > kept
+test "$(grep -c usually kept)" = 1
