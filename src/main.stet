@@ -162,9 +162,33 @@ fn plan_closure(usual_file: Path, file: Path?, keeps_signs: Bool) -> u8 {
     every work_order.of(_, findings) returned to_do {
       result == 3
         or (result == (if to_do.entrances_to_shut.is_empty() { 0 } else { 1 })
-          and io.printed()
-            == report.write_order(everyday, changed, findings.spaces.size, to_do).bytes)
+          and (keeps_signs
+            or io.printed()
+              == report.write_order(everyday, changed, findings.spaces.size, to_do).bytes))
     }
+  }
+
+  // Signs are kept just if that was asked for, and then what's left of that order is printed.
+  claim work_order.keep_signs called == (keeps_signs and work_order.of called)
+  claim before work_order.keep_signs(closed_garage, findings, to_do) {
+    last work_order.of(same_garage, same_findings) returned made
+      and identical(closed_garage, same_garage)
+      and identical(findings, same_findings)
+      and identical(to_do, made)
+  }
+
+  claim before report.write_order(everyday, changed, space_count, to_do) {
+    last closure.closed_squares(first, second) returned _
+      and identical(everyday, first)
+      and identical(changed, second)
+      and last survey.of returned findings
+      and space_count == findings.spaces.size
+      and (not keeps_signs or (last work_order.keep_signs returned left and identical(to_do, left)))
+  }
+
+  claim after work_order.keep_signs(_, _, _) returned _ { report.write_order called }
+  claim every report.write_order(_, _, _, _) returned output {
+    result == 3 or io.printed() == output.bytes
   }
 
   usual = read_drawing(usual_file) catch e { return complain(bad_input_code, e.message) }
@@ -181,8 +205,8 @@ fn plan_closure(usual_file: Path, file: Path?, keeps_signs: Bool) -> u8 {
   }
 
   during = garage.with_closed(closed)
-  var order = work_order.of(during, found)
-  if keeps_signs { order = work_order.keep_signs(during, found.signs, order) }
+  whole = work_order.of(during, found)
+  order = if keeps_signs { work_order.keep_signs(during, found, whole) } else { whole }
   text = report.write_order(garage.plan, drawn, found.spaces.size, order)
   print(text, if order.entrances_to_shut.is_empty() { 0 } else { problems_found_code })
 }

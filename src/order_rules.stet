@@ -84,3 +84,28 @@ spec fn are_changed(usual: Signs, changes: Map<Car, SignChange>, posted: Signs) 
     posted.get(car) == if changes.get(car) is some(change) { change.sign } else { usual.get(car) }
   }
 }
+
+// What `keep_signs` needs to know of an order that no sign has been taken out of.
+spec fn is_whole(garage: Garage, usual: Survey, order: WorkOrder) -> Bool {
+  (every car, change in order.sign_changes {
+    can_come_in(garage, car)
+      and usual.signs.get(car) == change.usually
+      and change.sign != change.usually
+  })
+    and (every posted: Signs {
+      every car: Car {
+        if are_changed(usual.signs, order.sign_changes, posted) and can_come_in(garage, car) {
+          posted.get(car) is some(sign)
+            and (sign is :no_way_out) == not can_exit(garage, car)
+            and shows_best_way(garage, posted, car)
+        }
+      }
+    })
+    and every space in usual.spaces {
+      if order.lost.get(space.place) is none | some(:can_still_leave) {
+        space.departure(garage) is some(car)
+          and can_exit(garage, car)
+          and (garage.plan.at(car.place) is :arrow(_) or can_come_in(garage, car))
+      }
+    }
+}

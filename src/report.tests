@@ -429,7 +429,7 @@ fn order_on(usual: Page, drawn: Page, keeps_signs: Bool = false) -> Text {
   expect found.is_all_clear()
   during = garage.with_closed(closure.closed_squares(garage.plan, plan))
   var order = work_order.of(during, found)
-  if keeps_signs { order = work_order.keep_signs(during, found.signs, order) }
+  if keeps_signs { order = work_order.keep_signs(during, found, order) }
   write_order(garage.plan, plan, found.spaces.size, order)
 }
 

@@ -2,7 +2,7 @@
 part order_rules, proofs/work_order
 
 import ./grid { Car, Direction, Place }
-import ./kept_signs
+import ./kept_signs { leads_as_far, leads_back, leads_out, points_to_way_out }
 import ./parking { Space, can_leave }
 import ./roads { Garage }
 import ./routes {
@@ -107,6 +107,8 @@ pub fn of(garage: Garage, usual: Survey) -> WorkOrder {
     result.lost.get(space.place) == loss_for(garage, space, may_reach(garage, result, space))
   }
 
+  claim is_whole(garage, usual, result)
+
   ways_out = routes.to_exits(garage)
   entering = entering_cars(garage)
   reached = routes.from(garage, entering)
@@ -140,13 +142,72 @@ pub fn of(garage: Garage, usual: Survey) -> WorkOrder {
 }
 
 // Takes the signs that can be left alone out of an order that `of` made.
-pub fn keep_signs(garage: Garage, usual: Signs, take order: WorkOrder) -> WorkOrder {
-  planned = kept_signs.plan(garage, usual, with_changes(usual, order.sign_changes))
+pub fn keep_signs(garage: Garage, usual: Survey, take order: WorkOrder) -> WorkOrder {
+  proved require is_whole(garage, usual, order)
+
+  // It only takes away signs to change, and only those whose usual one points to a way out.
+  claim identical(result, WorkOrder { ..old order, sign_changes: result.sign_changes })
+  claim every car, change in result.sign_changes { (old order).sign_changes.get(car) == change }
+  claim every car, change in (old order).sign_changes {
+    result.sign_changes.has(car) or points_to_way_out(garage, car, change.usually)
+  }
+
+  // It takes away all of those, except any that drivers would be brought back to.
+  claim every posted: Signs {
+    every car, change in result.sign_changes {
+      if are_changed(usual.signs, result.sign_changes, posted)
+          and points_to_way_out(garage, car, change.usually) {
+        leads_back(garage, posted, car, change.usually)
+      }
+    }
+  }
+
+  // With the signs changed as listed, they lead out from every space that's usable or can be left,
+  // and from every way into a junction that has a way out.
+  claim every posted: Signs {
+    every space in usual.spaces {
+      if are_changed(usual.signs, result.sign_changes, posted)
+          and result.lost.get(space.place) is none | some(:can_still_leave) {
+        space.departure(garage) is some(car) and leads_out(garage, posted, car)
+      }
+    }
+  }
+
+  claim every posted: Signs {
+    every car: Car {
+      if are_changed(usual.signs, result.sign_changes, posted) and can_come_in(garage, car) {
+        posted.get(car) is some(sign)
+          and (sign is :no_way_out) == not can_exit(garage, car)
+          and (sign is :no_way_out or leads_out(garage, posted, car))
+      }
+    }
+  }
+
+  best = with_changes(usual.signs, order.sign_changes)
+  planned = kept_signs.plan(garage, usual.signs, best)
   order.sign_changes.retain((car, change) => planned.get(car) != change.usually)
+  prove every posted: Signs {
+    if are_changed(usual.signs, order.sign_changes, posted) {
+      every car: Car {
+        posted.get(car) == if planned.has(car) { planned.get(car) } else { best.get(car) }
+      }
+    }
+  }
+
+  prove every posted: Signs {
+    if are_changed(usual.signs, order.sign_changes, posted) {
+      leads_as_far(garage, planned, posted)
+    }
+  } by {
+    kept_signs.other_signs_dont_matter(garage, planned, posted)
+  }
+
   order
 }
 
 fn with_changes(usual: Signs, sign_changes: Map<Car, SignChange>) -> Signs {
+  claim are_changed(usual, sign_changes, result)
+
   var posted = copy usual
   for car, change in sign_changes { posted[car] = change.sign }
   posted

@@ -63,7 +63,7 @@ fn changes_for(usual_rows: [Str], rows: [Str]) -> (List<Car>, List<Car>) {
   usual = garage_of(usual_rows)
   garage = usual.with_closed(closure.closed_squares(usual.plan, garage_of(rows).plan))
   order = order_for(usual_rows, rows)
-  (order.sign_changes.keys(), keep_signs(garage, survey.of(usual).signs, order).sign_changes.keys())
+  (order.sign_changes.keys(), keep_signs(garage, survey.of(usual), order).sign_changes.keys())
 }
 
 // Here X is drawn over the arrow before an exit.

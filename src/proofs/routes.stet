@@ -98,3 +98,13 @@ proof fn arrival_has_a_start(garage: Garage, starts: [Car], car: Car, moves: Int
     }
   }
 }
+
+pub proof fn way_out_leads_back(garage: Garage, ways_out: Visits, from: Car, to: Car) {
+  require measures_exits(garage, ways_out)
+
+  claim if can_move(garage, from, to) and can_exit(garage, to) { can_exit(garage, from) }
+
+  if can_move(garage, from, to) and ways_out.get(to) is some(visit) {
+    prove can_exit_within(garage, from, visit.steps + 1)
+  }
+}

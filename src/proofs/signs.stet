@@ -20,3 +20,23 @@ proof fn signs_lead_out(garage: Garage, ways_out: Visits, signs: Signs, car: Car
     signs_lead_out(garage, ways_out, signs, next, moves - 1)
   }
 }
+
+// Signs at other places make no difference to a driver who follows those that were planned.
+pub proof fn same_signs_lead_out(
+  garage: Garage,
+  planned: Signs,
+  posted: Signs,
+  car: Car,
+  moves: Int,
+) {
+  require every other, sign in planned { posted.get(other) == sign }
+  decreases max(moves + 1, 0)
+
+  claim if leads_out_within(garage, planned, car, moves) {
+    leads_out_within(garage, posted, car, moves)
+  }
+
+  if moves >= 0 and obey(garage, planned, car) is some(next) {
+    same_signs_lead_out(garage, planned, posted, next, moves - 1)
+  }
+}

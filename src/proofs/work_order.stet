@@ -36,16 +36,6 @@ proof fn signs_bar_no_way_out(
   }
 }
 
-proof fn way_out_leads_back(garage: Garage, ways_out: Visits, from: Car, to: Car) {
-  require measures_exits(garage, ways_out)
-
-  claim if can_move(garage, from, to) and can_exit(garage, to) { can_exit(garage, from) }
-
-  if can_move(garage, from, to) and ways_out.get(to) is some(visit) {
-    prove can_exit_within(garage, from, visit.steps + 1)
-  }
-}
-
 proof fn obeying_within(
   garage: Garage,
   ways_out: Visits,
@@ -82,7 +72,7 @@ proof fn obeying_within(
       }
     } by {
       signs_bar_no_way_out(garage, starts, no_entries, from, toward)
-      way_out_leads_back(garage, ways_out, from, car)
+      routes.way_out_leads_back(garage, ways_out, from, car)
       routes.arrivals_have_a_start(garage, starts)
       prove can_get_to(garage, start, from)
 
@@ -130,20 +120,6 @@ proof fn entrance_is_alike(garage: Garage, car: Car, other: Car) {
   }
 }
 
-// Signs at other places make no difference to a driver who follows those that were planned.
-proof fn same_signs_lead_out(garage: Garage, planned: Signs, posted: Signs, car: Car, moves: Int) {
-  require every other, sign in planned { posted.get(other) == sign }
-  decreases max(moves + 1, 0)
-
-  claim if leads_out_within(garage, planned, car, moves) {
-    leads_out_within(garage, posted, car, moves)
-  }
-
-  if moves >= 0 and obey(garage, planned, car) is some(next) {
-    same_signs_lead_out(garage, planned, posted, next, moves - 1)
-  }
-}
-
 spec fn lists_changes(usual: Signs, planned: Signs, changes: Map<Car, SignChange>) -> Bool {
   (every car, change in changes {
     planned.get(car) == change.sign
@@ -169,7 +145,7 @@ proof fn changes_fit_plan(
       }
     }
   } by {
-    same_signs_lead_out(garage, planned, posted, car, moves)
+    signs.same_signs_lead_out(garage, planned, posted, car, moves)
   }
 }
 
