@@ -90,14 +90,16 @@ pub fn plan(garage: Garage, usual: Signs, best: Signs) -> Signs {
   proof arrows_stop(garage, settled)
   for index, car in cars {
     invariant every other: Car { settled.has(other) == cars[..index].has(other) }
-    invariant are_sound(garage, settled, shortcuts)
     invariant are_chosen(garage, usual, best, settled)
     invariant has_no_circle(garage, settled)
 
     spec earlier = settled
     prove not settled.has(car)
+
+    // No settled sign is nearer an exit than this one, so the best way passes none of them.
     prove every other, _ in settled { ways_out[other].steps >= ways_out[car].steps }
     proof best_sign_escapes(garage, ways_out, best, settled, car)
+
     is_kept = pointed_to(garage, car, usual[car]) is some(next)
       and ways_out.has(next)
       and follow(garage, settled, edit shortcuts, next) != car
@@ -152,18 +154,13 @@ fn follow(garage: Garage, settled: Signs, edit shortcuts: Shortcuts, start: Car)
   proof routes_join(garage, settled)
   var car = start, passed = List<Car>()
   while (shortcuts.get(car) else next_car(garage, settled, car)) is some(next) {
-    invariant leads_to(garage, settled, start, car)
     invariant every earlier in passed { leads_to(garage, settled, earlier, car) }
 
     passed.push(car)
     car = next
   }
 
-  for earlier in passed {
-    invariant are_sound(garage, settled, shortcuts)
-
-    shortcuts[earlier] = car
-  }
+  for earlier in passed { shortcuts[earlier] = car }
 
   car
 }

@@ -26,12 +26,6 @@ spec fn escapes(garage: Garage, signs: Signs, car: Car, sign: Sign) -> Bool {
     and any stop: Car { stops_at(garage, signs, next, stop) and stop != car }
 }
 
-proof fn route_is_known(garage: Garage, signs: Signs, from: Car, to: Car, moves: Moves) {
-  claim if leads_to_within(garage, signs, from, to, moves.count) {
-    leads_to(garage, signs, from, to)
-  }
-}
-
 proof fn routes_join_within(
   garage: Garage,
   signs: Signs,
@@ -46,28 +40,18 @@ proof fn routes_join_within(
 
   claim if leads_to_within(garage, signs, from, via, first) { leads_to(garage, signs, from, to) }
 
-  route_is_known(garage, signs, via, to, Moves { count: second })
   if first >= 0 and obey(garage, signs, from) is some(next) {
     routes_join_within(garage, signs, next, via, to, first - 1, second)
-    prove every moves: Moves {
-      if leads_to_within(garage, signs, next, to, moves.count) { leads_to(garage, signs, from, to) }
-    } by {
-      route_is_known(garage, signs, from, to, Moves { count: moves.count + 1 })
-    }
   }
 }
 
 proof fn routes_join(garage: Garage, signs: Signs) {
-  claim every car: Car { leads_to(garage, signs, car, car) } by {
-    route_is_known(garage, signs, car, car, Moves { count: 0 })
-  }
+  claim every car: Car { leads_to(garage, signs, car, car) }
 
   claim every car: Car {
     every next: Car {
       if obey(garage, signs, car) == next { leads_to(garage, signs, car, next) }
     }
-  } by {
-    route_is_known(garage, signs, car, next, Moves { count: 1 })
   }
 
   claim every from: Car {
@@ -161,11 +145,7 @@ proof fn stops_nearer(garage: Garage, signs: Signs, car: Car, moves: Int) {
     spare_move(garage, other, moves)
   }
 
-  if obey(garage, signs, car) is some(next) {
-    stops_nearer(garage, signs, next, moves - 1)
-  } else {
-    prove stops_at(garage, signs, car, car)
-  }
+  if obey(garage, signs, car) is some(next) { stops_nearer(garage, signs, next, moves - 1) }
 }
 
 proof fn arrows_stop(garage: Garage, signs: Signs) {
@@ -200,8 +180,6 @@ proof fn best_sign_escapes(
     and escapes(garage, settled, car, sign)
 
   steps = ways_out[car].steps
-  prove can_exit_within(garage, car, steps)
-  prove not can_exit_within(garage, car, steps - 1)
   prove leads_out_within(garage, best, car, steps)
   if obey(garage, best, car) is some(next) {
     signs_show_real_way(garage, best, next, steps - 1)
@@ -215,7 +193,6 @@ proof fn signs_show_real_way(garage: Garage, signs: Signs, car: Car, moves: Int)
   claim if leads_out_within(garage, signs, car, moves) { can_exit_within(garage, car, moves) }
 
   if moves >= 0 and obey(garage, signs, car) is some(next) {
-    prove can_move(garage, car, next)
     signs_show_real_way(garage, signs, next, moves - 1)
   }
 }
@@ -241,8 +218,6 @@ proof fn escape_makes_no_circle(garage: Garage, signs: Signs, more: Signs, car: 
         any last: Car { stops_at(garage, more, from, last) }
       }
     }
-  } by {
-    prove stop == car or stops_at(garage, more, from, stop)
   }
 }
 
