@@ -7,6 +7,7 @@ Build it with `stet build -o garage`, and then:
     ./garage examples/hospital.txt             # with no file, it reads standard input
     ./garage --spaces examples/hospital.txt    # also lists which side of each space is open
     ./garage --usual examples/market.txt examples/market-closed.txt    # a work order for a closure
+    ./garage --usual USUAL --keep-signs FILE   # the same, with fewer signs to change
 
 It exits with 0 if all is well, 1 if it lists any problem, 2 if the drawing or the command line can't be read, and 3 if the report couldn't be written. For `--usual`, see "A work order for a closure". If a pipe's reader stops early, as `head` does, it ends quietly with 141.
 
@@ -151,6 +152,26 @@ Names, lines and columns are those of FILE. There are up to four sections:
 
 The closure is meant, so the exit code is 1 only if there's an entrance to shut, and otherwise 0. It's 2, with no output, if either drawing can't be read, if they differ in any other way, or if `--spaces` is given too. If the usual drawing has problems, its ordinary report is printed in place of the order, and the code is 1. A failed write gives 3, as ever.
 
+### Leaving signs alone
+
+Many signs are listed only because another way out has become shorter. For a short closure, add `--keep-signs`. It leaves a line out of "Signs to change" if drivers can still get out the way that the usual sign points, however much further that is, and by any level or exit. That goes for drivers who pull out of a space too. A junction with no lines left is left out, and nothing else in the order changes. Without `--usual`, it gives exit code 2 and no output.
+
+A sign is still listed if it points at a closed square or down a lane with no way out, or has to say "no way out". **It's also still listed if the signs further on would bring drivers back to it,** since they'd go round forever:
+
+```
+Level G
+.PP
+I>>+>+XO
+..^v.v
+..^v.v
+..^v.v
+..^v.v
+..^O.v
+..^<<<
+```
+
+Both signs usually say "straight on", and the second now has to say "turn right". A driver who went straight on at the first could still get out, by going round the block and turning right there the next time. But its sign would say "straight on" again, so both are listed.
+
 ## Closing part of a garage without `--usual`
 
 With one drawing, the checker has to guess what's under each barrier. The same goes for any barriers in the usual drawing itself.
@@ -184,7 +205,8 @@ And with `--usual`:
 - **A closure only takes away.** The moves are exactly the usual drawing's, less those that start on, end on or pass through a closed square. Nobody pulls out of a closed space, or onto a closed square.
 - **Getting out.** With the usual signs changed just as listed, following them from any usable space, or one whose cars can still leave, reaches an exit, so it never loops.
 - **Obeying the order.** A driver who comes in or leaves a usable space, and obeys the order, always has a way out. From the entrances that stay open, every space that isn't lost can be reached, and it can be left. No "no entry" sign bars a move that has a way out.
-- **The sections.** The entrances to shut, the no entry signs and the spaces lost, with their reasons, are exactly those described above. Each sign to change is for a way into a junction that's still open, and gives the usual sign, which differs. Once they're changed, every such way in says "no way out" exactly when there's none, and otherwise gets the driver out in the fewest moves.
+- **The sections.** The entrances to shut, the no entry signs and the spaces lost, with their reasons, are exactly those described above. Each sign to change is for a way into a junction that's still open, and gives the usual sign, which differs. Once they're changed, every such way in says "no way out" exactly when there's none, and otherwise gets the driver out. Without `--keep-signs`, that's in the fewest moves.
+- **Leaving signs alone.** `--keep-signs` only takes away signs to change, and alters no other finding. It takes one away only if the usual sign points to a way out. If such a sign is still listed, then with the signs changed as listed, a driver who went the usual way would be brought back to it. "Getting out" holds with it too.
 - **The exit code.** Drawings that can't be read or are refused give 2, and no output. A write that fails, other than to a closed pipe, gives 3. Otherwise, if the usual drawing has problems, just its report is printed and the code is 1. If it has none, just the work order is printed, and the code is 1 if there's an entrance to shut, and 0 if not.
 
 These are only tested, by examples and by comparing the printed report or work order with an independent model on random garages and closures:
@@ -194,6 +216,7 @@ These are only tested, by examples and by comparing the printed report or work o
 - a work order's count of usable spaces, the order of its lines, how runs are joined, and that its names and lines are those of FILE
 - which lanes and junctions "Gaps in the drawing" lists as having nothing leading into them
 - which turn a sign takes when two ways out are equally short, and so whether that sign has to change
+- which sign of a circle `--keep-signs` lists
 - that the command finishes without a crash, even on damaged input and very large garages
 
 `--help`, the wording of errors, and the exit code for a bad command line, a missing file or a closed pipe, are tested by examples alone. No rule is left to a check at run time.

@@ -839,6 +839,23 @@ test "--keep-signs still lists \"no way out\", and an entrance to shut still giv
   })
 }
 
+test "--keep-signs still lists a sign that drivers would be brought back to, as in README.md"
+    with scenarios {
+  drawn = "Level G\n.PP\nI>>+>+XO\n..^v.v\n..^v.v\n..^v.v\n..^v.v\n..^O.v\n..^<<<\n"
+  expect_with_signs_kept(drawn.replace("X", ">"), drawn, CommandResult {
+    stdout: """
+      Usable spaces: 2 of 2.
+
+      Signs to change
+        Level G, line 3, column 4
+          from the west: turn right (usually straight on)
+        Level G, line 3, column 6
+          from the west: turn right (usually straight on)
+
+      """,
+  })
+}
+
 test "--keep-signs makes no difference if the drawings are refused, or the usual one has problems"
     with scenarios {
   (usual, drawn, exit_code) = each(("I>O", "I<O", 2), ("I>O", "?", 2), ("I>", "IX", 1))
