@@ -62,6 +62,11 @@ fn main() -> u8 {
   claim every check_drawing(_, _) returned exit_code { result == exit_code }
   claim every plan_closure(_, _, _) returned exit_code { result == exit_code }
 
+  // Signs are kept just if the command line asks for that.
+  claim before plan_closure(_, _, keeps_signs) {
+    last cli.read<Options> returned given and keeps_signs == given.keep_signs
+  }
+
   options = cli.read<Options>("garage") catch e { return cli.report(e) }
   if options.keep_signs and options.usual is none {
     return cli.report(cli.invalid("garage", "--keep-signs can only be used with --usual"))
