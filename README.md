@@ -190,22 +190,24 @@ With one drawing, the checker has to guess what's under each barrier. The same g
 
 ## What's proved, and what's tested
 
-These are proved, for every drawing once it has been read. They're about the findings that the report is written from, and take for granted that the command finishes without a crash.
+The rules below are proved for every drawing. They cover what the checker works out. Reading the drawing, putting the answers into words and finishing without a crash are only tested, as listed at the end.
 
-- **Moves.** The moves that are worked out are exactly those that "Drawing a garage" permits. None goes against an arrow or a one-way row of junctions, turns round at a junction, passes through a barrier, a wall or a space, or joins a junction to a lane that only runs past it. Only a ramp leads to another level.
-- **Ramps.** A ramp is listed exactly when it doesn't have two ends, has both on one level, or has arrows that disagree, are unclear or may be another lane's, as described above. It's listed with all its ends and a reason that's true, and nobody is sent onto it. Any other ramp leads to its own other end, unless a barrier stands in place of an end's arrow. Putting more barriers on lanes never opens a ramp that was closed, or was listed as "may be closed".
+The proofs take the drawing at its word. They don't rule out a mistake that's hidden under a barrier, or a lane that's rubbed out with `#`. See "Closing part of a garage without `--usual`".
+
+- **Moves.** The moves that are worked out are exactly those that "Drawing a garage" permits. None goes against an arrow or a one-way row of junctions, turns round at a junction, passes through a barrier, a wall or a space, or joins a junction to a lane that only runs past it. Only a ramp leads to another level. Two turns at junctions that touch can still take a driver back along the next lane.
+- **Ramps.** A ramp is listed exactly when it doesn't have two ends, has both on one level, or has arrows that disagree, are unclear or may be another lane's, as described above. It's listed with all its ends and a reason that's true, and nobody is sent onto it. Any other ramp leads to its own other end, unless it's closed, which is when an end has a barrier beside it and no arrow. Putting more barriers on lanes never opens a ramp that was closed, or was listed as "may be closed".
 - **Spaces.** Every space is judged once, by the open side that "Drawing a garage" gives it. It's usable exactly when permitted moves lead to its lane from an entrance, and from it to an exit. Drawing barriers over lanes never changes which side is open.
 - **Signs.** Following the arrows and the exit signs from any usable space reaches an exit, so it never loops. There's a sign for every way into a junction, from a lane or a space, and for nothing else. It says "no way out" exactly when there's none, and otherwise the signs get the driver out in the fewest moves. A left or right turn is the driver's own.
 - **Traps.** A wrong turn, a dead end or an entrance with no way out is listed exactly when a driver could meet it, after coming in by an entrance or pulling out of a space that can be reached. If no trap is listed, an exit can be reached from anywhere that a driver can get to before parking.
-- **The exit code, without `--usual`.** Once the command line is accepted, the drawing is checked or the code is 2. A write that fails, other than to a closed pipe, gives 3. Otherwise the report is printed, and the code is 0 if it lists no gap, unmatched ramp, trap or unusable space, and 1 if it lists any. So a garage that gets 0 has an entrance, every ramp matches, every space is usable and nobody who drives in is trapped. A drawing with a mistake in it gives 2.
+- **The exit code, without `--usual`.** A drawing that's refused gives 2. A write that fails, other than to a closed pipe, gives 3. Otherwise the report is printed, and the code is 0 if it lists no gap, unmatched ramp, trap or unusable space, and 1 if it lists any. So a garage that gets 0 has an entrance, every ramp matches or counts as closed, every space is usable and nobody who drives in is trapped.
 
 And with `--usual`:
 
 - **Comparing.** The drawings are refused exactly when their levels differ, or a square differs in a way that isn't allowed, and the square that's picked out is the first such. Otherwise the closed squares are exactly those that differ, other than walls.
 - **A closure only takes away.** The moves are exactly the usual drawing's, less those that start on, end on or pass through a closed square. Nobody pulls out of a closed space, or onto a closed square.
 - **Getting out.** With the usual signs changed just as listed, following them from any usable space, or one whose cars can still leave, reaches an exit, so it never loops.
-- **Obeying the order.** A driver who comes in or leaves a usable space, and obeys the order, always has a way out. From the entrances that stay open, every space that isn't lost can be reached, and it can be left. No "no entry" sign bars a move that has a way out.
-- **The sections.** The entrances to shut, the no entry signs and the spaces lost, with their reasons, are exactly those described above. Each sign to change is for a way into a junction that's still open, and gives the usual sign, which differs. Once they're changed, every such way in says "no way out" exactly when there's none, and otherwise gets the driver out. Without `--keep-signs`, that's in the fewest moves.
+- **Obeying the order.** A driver who comes in or leaves a usable space, and obeys the order, always has a way out. From the entrances that stay open, every space that isn't lost can be reached, and it can be left. No "no entry" sign bars a move that has a way out. Drivers in spaces listed as `cars can still leave` have to follow the exit signs, since their wrong turns may not be barred.
+- **The sections.** The entrances to shut, the no entry signs and the spaces lost, with their reasons, are exactly those described above. A sign is listed only if its way into the junction is still open, and the new sign differs from the usual one, which is given beside it. Once the signs are changed, the one at each open way in says "no way out" exactly when there's none, and otherwise gets the driver out. Without `--keep-signs`, that's in the fewest moves.
 - **Leaving signs alone.** `--keep-signs` only takes away signs to change, and alters no other finding. It takes one away only if the usual sign points to a way out. If such a sign is still listed, then with the signs changed as listed, a driver who went the usual way would be brought back to it. "Getting out" holds with it too.
 - **The exit code.** Drawings that can't be read or are refused give 2, and no output. A write that fails, other than to a closed pipe, gives 3. Otherwise, if the usual drawing has problems, just its report is printed and the code is 1. If it has none, just the work order is printed, and the code is 1 if there's an entrance to shut, and 0 if not.
 
@@ -219,4 +221,10 @@ These are only tested, by examples and by comparing the printed report or work o
 - which sign of a circle `--keep-signs` lists
 - that the command finishes without a crash, even on damaged input and very large garages
 
-`--help`, the wording of errors, and the exit code for a bad command line, a missing file or a closed pipe, are tested by examples alone. No rule is left to a check at run time.
+These are tested by examples alone:
+
+- that the command reads the files that you name, takes the right one for the usual drawing, and acts on `--usual` and `--spaces`
+- `--help`, and the wording of errors
+- the exit code for a bad command line, a missing file or a closed pipe
+
+No rule is left to a check at run time.
