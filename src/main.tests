@@ -484,6 +484,21 @@ test "X or # closes a space, and X over a wall does nothing" with scenarios {
   })
 }
 
+fn closes_nothing(label: Str) -> CommandResult {
+  CommandResult {
+    exit_code: 2,
+    stderr: "garage: {label}: this X closes nothing. Draw it over the square that's closed\n",
+  }
+}
+
+test "an X that misses its square gives 2, and no work order" with scenarios {
+  usual = "Level 1\n.PP\nI>>+>O\n...v\n...v\n...O\n"
+  drawn = "Level 1\n.PP\nI>>+>OX\n...v\n...v\n...O\n"
+  with_closure(usual, drawn, result => {
+    expect result == closes_nothing("Level 1, line 3, column 7")
+  })
+}
+
 test "X closes a ramp by its end, and no ramp that it's only beside" with scenarios {
   usual = "Level G\n.PP\nI>>+>a\n...v\n...+>b\n...O\nLevel 1\n.PP\na>>>O\nLevel 2\n.PPP\nb>>>O\n"
   drawn = "Level G\n.PP\nI>>+>a\n...v\n...+>b\n...O\nLevel 1\n.PP\nX>>>O\nLevel 2\nXXPP\nb>>>O\n"
