@@ -3,7 +3,7 @@ import printf
 import unicode
 import ./drawing { Drawing, Square }
 import ./grid { Place }
-import ./spots { Spot, is_at, place_of, spot_of, square_at }
+import ./spots { Spot, is_at, place_of, share_a_side, spot_of, square_at }
 
 // The reasons that the main drawing isn't the usual one with parts closed.
 pub type Mismatch = levels_differ | square_differs(Spot)
@@ -30,6 +30,25 @@ spec fn may_be_drawn_over(usual: Square, drawn: Square) -> Bool {
 
 spec fn is_allowed_at(usual: Drawing, drawn: Drawing, spot: Spot) -> Bool {
   may_be_drawn_over(square_at(usual, spot), square_at(drawn, spot))
+}
+
+spec fn is_added_barrier(usual: Drawing, drawn: Drawing, spot: Spot) -> Bool {
+  square_at(drawn, spot) is :barrier and square_at(usual, spot) is not :barrier
+}
+
+// Added barriers lead from this one, side by side, to one that isn't on a wall.
+spec fn closes_within(usual: Drawing, drawn: Drawing, spot: Spot, steps: Int) -> Bool {
+  if steps < 0 or not is_added_barrier(usual, drawn, spot) { return false }
+  square_at(usual, spot) is not :wall or any next: Spot {
+    share_a_side(spot, next) and closes_within(usual, drawn, next, steps - 1)
+  }
+}
+
+// The spot is in a patch of added barriers that lies wholly on walls.
+spec fn is_stray(usual: Drawing, drawn: Drawing, spot: Spot) -> Bool {
+  opaque
+  is_added_barrier(usual, drawn, spot)
+    and not any steps: Int { closes_within(usual, drawn, spot, steps) }
 }
 
 type Change = same | closed | forbidden
@@ -76,6 +95,11 @@ pub fn closed_squares(usual: Drawing, drawn: Drawing) -> Set<Place> {
     not is_allowed_at(usual, drawn, first) and every spot: Spot {
       if spot < first { is_allowed_at(usual, drawn, spot) }
     }
+  }
+
+  // Every patch of barriers that was added closes something.
+  claim if succeeds {
+    every spot: Spot { not is_stray(usual, drawn, spot) }
   }
 
   // Whatever the usual drawing has is closed exactly if the main one doesn't show it.

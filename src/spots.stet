@@ -17,6 +17,11 @@ pub spec fn is_at(plan: Drawing, place: Place, spot: Spot) -> Bool {
       or place.line < plan.levels[spot.level + 1].heading_line)
 }
 
+pub spec fn share_a_side(first: Spot, second: Spot) -> Bool {
+  first.level == second.level
+    and (first.row - second.row).abs() + (first.column - second.column).abs() == 1
+}
+
 pub fn spot_of(plan: Drawing, place: Place) -> Spot {
   claim if plan.squares.has(place) { is_at(plan, place, result) }
 
