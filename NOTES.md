@@ -21,6 +21,7 @@
 12. If I drive in and obey the work order, I'm never trapped, and can reach every space that isn't listed as lost.
 13. `--keep-signs` only takes lines out of "Signs to change". It adds none, and alters nothing else in my work order.
 14. Without `--keep-signs`, no sign is left alone for having a way out: each one shows a shortest way.
+15. If I get a work order, every patch of barriers that I added closes something.
 
 ## Other rules
 

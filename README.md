@@ -103,8 +103,10 @@ Begin each level with a line such as `Level 1` or `Level Roof`. Text after `//` 
 
 Copy the everyday drawing, mark what's closed in the copy, and run `./garage --usual USUAL FILE`. Only two differences are allowed, and each closes its square:
 
-- `X` over a lane, junction, space, entrance, exit or ramp's end. Over a wall it does nothing.
+- `X` over a lane, junction, space, entrance, exit or ramp's end.
 - `#`, `.`, a blank or nothing in place of a space.
+
+An `X` may cover a wall too (`#`, `.`, a blank or nothing), but only as part of a patch that closes something. A patch is one `X` that the usual drawing doesn't have, with all the others of those that are joined to it by their sides. If a patch lies wholly on walls, the drawings are refused, and the error says that the first such `X` "closes nothing".
 
 Both drawings need the same level names, in any case, in the same order. Squares are matched by column and by row below their level's heading, so the line numbers may differ.
 
@@ -150,7 +152,7 @@ Names, lines and columns are those of FILE. There are up to four sections:
 3. **Signs to change.** The exit signs that differ from the usual ones, where "no way out" counts as a sign. One is left out if its junction, or the square that it's approached from, is closed.
 4. **Spaces lost.** Each space that's closed, or that a driver who obeys the order can't both reach and leave. Empty those that say `closed` or `cars can't leave` beforehand.
 
-The closure is meant, so the exit code is 1 only if there's an entrance to shut, and otherwise 0. It's 2, with no output, if either drawing can't be read, if they differ in any other way, or if `--spaces` is given too. If the usual drawing has problems, its ordinary report is printed in place of the order, and the code is 1. A failed write gives 3, as ever.
+The closure is meant, so the exit code is 1 only if there's an entrance to shut, and otherwise 0. It's 2, with no output, if either drawing can't be read, if they differ in any other way, or if `--spaces` is given too, and failing those if a patch closes nothing. Otherwise, if the usual drawing has problems, its ordinary report is printed in place of the order, and the code is 1. A failed write gives 3, as ever.
 
 ### Leaving signs alone
 
@@ -203,7 +205,7 @@ The proofs take the drawing at its word. They don't rule out a mistake that's hi
 
 And with `--usual`:
 
-- **Comparing.** The drawings are refused exactly when their levels differ, or a square differs in a way that isn't allowed, and the square that's picked out is the first such. Otherwise the closed squares are exactly those that differ, other than walls.
+- **Comparing.** The drawings are refused exactly when their levels differ, a square differs in a way that isn't allowed, or a patch of added barriers closes nothing. The first of those reasons is given, with the first such square. Otherwise the closed squares are exactly those that differ, other than walls.
 - **A closure only takes away.** The moves are exactly the usual drawing's, less those that start on, end on or pass through a closed square. Nobody pulls out of a closed space, or onto a closed square.
 - **Getting out.** With the usual signs changed just as listed, following them from any usable space, or one whose cars can still leave, reaches an exit, so it never loops.
 - **Obeying the order.** A driver who comes in or leaves a usable space, and obeys the order, always has a way out. From the entrances that stay open, every space that isn't lost can be reached, and it can be left. No "no entry" sign bars a move that has a way out. Drivers in spaces listed as `cars can still leave` have to follow the exit signs, since their wrong turns may not be barred.

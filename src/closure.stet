@@ -1,4 +1,7 @@
 // Compares the main drawing with the usual one, to find which squares are closed.
+part proofs/closure
+
+import graph
 import printf
 import unicode
 import ./drawing { Drawing, Square }
@@ -6,15 +9,23 @@ import ./grid { Place }
 import ./spots { Spot, is_at, place_of, share_a_side, spot_of, square_at }
 
 // The reasons that the main drawing isn't the usual one with parts closed.
-pub type Mismatch = levels_differ | square_differs(Spot)
+pub type Mismatch = levels_differ | square_differs(Spot) | closes_nothing(Spot)
 
 pub fn Mismatch.message(self, drawn: Drawing) -> Text {
-  :square_differs(spot) =
-    self else return "the levels differ. Both drawings need the same level names, in the same order"
+  match self {
+    :levels_differ =>
+      "the levels differ. Both drawings need the same level names, in the same order"
+    :square_differs(spot) => "{label(drawn, spot)}: this differs from the usual drawing. "
+      + "Close a square with X, or a space with #, and leave the rest as it is"
+    :closes_nothing(spot) =>
+      "{label(drawn, spot)}: this X closes nothing. Draw it over the square that's closed"
+  }
+}
+
+fn label(drawn: Drawing, spot: Spot) -> Text {
   level = printf.replace_control_chars(drawn.levels[spot.level].name)
   place = place_of(drawn, spot)
-  "Level {level}, line {place.line}, column {place.column}: this differs from the usual drawing. "
-    + "Close a square with X, or a space with #, and leave the rest as it is"
+  "Level {level}, line {place.line}, column {place.column}"
 }
 
 // The rules in README.md, for the claims.
@@ -83,11 +94,43 @@ fn forbidden_spots(usual: Drawing, drawn: Drawing, among: Drawing) -> List<Spot>
     .filter(spot => change_at(usual, drawn, spot) is :forbidden)
 }
 
+// Returns the added barriers whose whole patch lies on walls.
+fn stray_barriers(usual: Drawing, drawn: Drawing) -> List<Spot> {
+  claim every spot: Spot { result.has(spot) == is_stray(usual, drawn, spot) }
+
+  added = added_barriers(usual, drawn)
+  closing = added.keys().filter(spot => square_at(usual, spot) is not :wall)
+  joined = graph.reachable(closing, spot => spot.neighbours().filter(next => added.has(next)))
+  prove every spot: Spot {
+    if added.has(spot) and square_at(usual, spot) is not :wall { joined.has(spot) }
+  }
+
+  prove every spot in joined.keys() {
+    every next in spot.neighbours().filter(next => added.has(next)) { joined.has(next) }
+  }
+
+  prove every spot in joined.keys() {
+    every next: Spot {
+      if share_a_side(next, spot) and added.has(next) { joined.has(next) }
+    }
+  }
+
+  proof search_finds_patches(usual, drawn, joined.keys())
+  added.keys().filter(spot => not joined.has(spot))
+}
+
+fn added_barriers(usual: Drawing, drawn: Drawing) -> Set<Spot> {
+  claim every spot: Spot { result.has(spot) == is_added_barrier(usual, drawn, spot) }
+
+  barriers = drawn.places_of(:barrier).map(place => spot_of(drawn, place))
+  Set.of(barriers.filter(spot => square_at(usual, spot) is not :barrier))
+}
+
 // Returns the closed squares by their places in the usual drawing.
 pub fn closed_squares(usual: Drawing, drawn: Drawing) -> Set<Place> {
-  // The drawings are refused exactly if they differ in any other way, and at the first such spot.
+  // The drawings are refused if they differ in any other way, and at the first such spot.
   claim (fails Mismatch.levels_differ) == not have_same_levels(usual, drawn)
-  claim if succeeds {
+  claim if succeeds or fails Mismatch.closes_nothing(_) {
     every spot: Spot { is_allowed_at(usual, drawn, spot) }
   }
 
@@ -97,9 +140,15 @@ pub fn closed_squares(usual: Drawing, drawn: Drawing) -> Set<Place> {
     }
   }
 
-  // Every patch of barriers that was added closes something.
+  // Every patch of barriers that was added closes something, or the first stray X is picked out.
   claim if succeeds {
     every spot: Spot { not is_stray(usual, drawn, spot) }
+  }
+
+  claim if fails Mismatch.closes_nothing(first) {
+    is_stray(usual, drawn, first) and every spot: Spot {
+      if spot < first { not is_stray(usual, drawn, spot) }
+    }
   }
 
   // Whatever the usual drawing has is closed exactly if the main one doesn't show it.
@@ -117,6 +166,7 @@ pub fn closed_squares(usual: Drawing, drawn: Drawing) -> Set<Place> {
   // Walls aren't stored, so a difference may be among the squares of just one drawing.
   forbidden = forbidden_spots(usual, drawn, usual) + forbidden_spots(usual, drawn, drawn)
   if forbidden.min() is some(first) { fail Mismatch.square_differs(first) }
+  if stray_barriers(usual, drawn).min() is some(first) { fail Mismatch.closes_nothing(first) }
 
   Set.of(
     usual.squares.keys().filter(place => change_at(usual, drawn, spot_of(usual, place)) is :closed)

@@ -468,9 +468,11 @@ test "a work order gives the main drawing's lines, and only the signs that chang
   })
 }
 
-test "X or # closes a space, and X over a wall does nothing" with scenarios {
-  drawn = "Level G\n...PPPP#\nI>+>>>>>v\n..vPXXXPv\n..vPPPPPv\n..+>>>>>v\n..v.X...v\nO<<<<<<<<\n"
-  with_closure(ring, drawn, result => {
+const ring_with_stray_barrier =
+  "Level G\n...PPPP#\nI>+>>>>>v\n..vPXXXPv\n..vPPPPPv\n..+>>>>>v\n..v.X...v\nO<<<<<<<<\n"
+
+test "X or # closes a space" with scenarios {
+  with_closure(ring, ring_with_stray_barrier.replace(".X.", "..."), result => {
     expect result == CommandResult {
       stdout: """
         Usable spaces: 11 of 15.
@@ -496,6 +498,50 @@ test "an X that misses its square gives 2, and no work order" with scenarios {
   drawn = "Level 1\n.PP\nI>>+>OX\n...v\n...v\n...O\n"
   with_closure(usual, drawn, result => {
     expect result == closes_nothing("Level 1, line 3, column 7")
+  })
+}
+
+test "a stray X is refused even if others close something" with scenarios {
+  with_closure(ring, ring_with_stray_barrier, result => {
+    expect result == closes_nothing("Level G, line 7, column 5")
+  })
+}
+
+const ring_with_pillars = ring.replace("PPPPP", "PP#PP")
+
+test "a patch on walls is refused at its first X, though it meets another at a corner"
+    with scenarios {
+  drawn = """
+    // Painting
+    Level G
+    ...PP#PP
+    I>+>>>>>v
+    ..vPP#PPv
+    ..vPP#PPv
+    ..+>X>>>v
+    ..v..XX.v
+    O<<<<<<<<
+    """
+  with_closure(ring_with_pillars, drawn, result => {
+    expect result == closes_nothing("Level G, line 8, column 6")
+  })
+}
+
+test "a patch that closes something may cover walls too" with scenarios {
+  drawn = "Level G\nXXXXP#P#\nI>+>>>>>v\n..vPXXXPv\n..vPP#PPv\n..+>>>>>v\n..v.....v\nO<<<<<<<<\n"
+  with_closure(ring_with_pillars, drawn, result => {
+    expect result == CommandResult {
+      stdout: """
+        Usable spaces: 8 of 12.
+
+        Spaces lost
+          Level G, line 2, column 4: closed
+          Level G, line 2, column 8: closed
+          Level G, line 4, column 5: closed
+          Level G, line 4, column 7: closed
+
+        """,
+    }
   })
 }
 
@@ -648,7 +694,11 @@ test "with nothing closed, a work order is just its count" with scenarios {
 }
 
 test "the drawings are compared before the usual one is judged" with scenarios {
-  (drawn, error) = each(("Level 2\nI>", "the levels differ"), ("Level 1\nI>O", "line 2, column 3"))
+  (drawn, error) = each(
+    ("Level 2\nI>", "the levels differ"),
+    ("Level 1\nI>O", "line 2, column 3"),
+    ("Level 1\nI>X", "closes nothing"),
+  )
   with_closure("Level 1\nI>", drawn, result => {
     expect result.exit_code == 2 and result.stdout.is_empty() and result.stderr.contains(error)
   })

@@ -201,3 +201,18 @@ pub fn Page.leave(self, space: Spot) -> Driver? {
   if @at(spot) == 'X' or @at(spot) == arrow_for(back(side)) { return none }
   Driver { spot, facing: pointing(@at(spot)) else side }
 }
+
+// Returns the Xs that `drawn` adds to this page whose whole patch lies on walls.
+pub fn Page.stray_barriers(self, drawn: Page) -> List<Spot> {
+  added = drawn.spots_of("X").filter(spot => @at(spot) != 'X')
+  added.filter(spot => {
+    var patch: List<Spot> = [spot]
+    for _ in added {
+      patch = added.filter(other => {
+        patch.has(other) or steps.any(step => patch.has(after(other, step)))
+      })
+    }
+
+    patch.all(other => @at(other) is '#' | '.' | ' ')
+  })
+}

@@ -406,8 +406,9 @@ fn mended(take page: Page) -> Page? {
   }
 }
 
-// Returns the usual page with its closed squares, and the main drawing that shows them.
-fn random_closure(seed: u64) -> (Page, Page)? {
+// Returns the usual page with its closed squares, and the main drawing that shows them. Some of its
+// barriers are on walls.
+fn random_marks(seed: u64) -> (Page, Page)? {
   var usual = try mended(random_page(seed)), rng = random.new(seed +% 1)
   var drawn = copy usual
   rarity = 6 + rng.below(30)
@@ -419,6 +420,35 @@ fn random_closure(seed: u64) -> (Page, Page)? {
     if usual.at(spot) != '.' { usual.closed.add(spot) }
   }
 
+  (usual, drawn)
+}
+
+test "barriers drawn anywhere are refused at the first that's in a patch wholly on walls" (
+  seed: u64,
+) {
+  (usual, marked) = random_marks(seed) else return
+  plan = drawing.parse(usual.lines.join("\n"))
+  var drawn = copy marked
+  for stray in usual.stray_barriers(marked) {
+    expect refusal(plan, drawn) is some(message)
+      and message.starts_with("{label_on(drawn, stray)}: this X closes nothing.")
+    draw_over(edit drawn, stray, '.')
+  }
+
+  expect refusal(plan, drawn) is none
+}
+
+fn refusal(usual: Drawing, drawn: Page) -> Text? {
+  plan = drawing.parse(drawn.lines.join("\n"))
+  _ = closure.closed_squares(usual, plan) catch mismatch { return mismatch.message(plan) }
+  none
+}
+
+// The same as `random_marks`, without the barriers that would be refused.
+fn random_closure(seed: u64) -> (Page, Page)? {
+  (usual, marked) = try random_marks(seed)
+  var drawn = copy marked
+  for stray in usual.stray_barriers(marked) { draw_over(edit drawn, stray, '.') }
   (usual, drawn)
 }
 
@@ -516,11 +546,12 @@ test "every section of a work order agrees with a model driver who obeys it" (se
 }
 
 test "the random closures have enough going on in them" {
-  var orders = "", closed_ramps = 0
+  var orders = "", closed_ramps = 0, barriers_on_walls = 0
   for seed in 0..200 {
     (usual, drawn) = random_closure(u64(seed)) else continue
     orders += order_on(usual, drawn)
     closed_ramps += usual.spots_of("ab").count(end => usual.closed.has(end))
+    barriers_on_walls += drawn.spots_of("X").count(spot => usual.at(spot) == '.')
   }
 
   for words in [
@@ -529,7 +560,7 @@ test "the random closures have enough going on in them" {
     expect orders.count(words) > 100
   }
 
-  expect closed_ramps > 20
+  expect closed_ramps > 20 and barriers_on_walls > 50
 }
 
 // Blocks of one-way streets with several exits, some of them closed. Signs that are left alone

@@ -22,6 +22,16 @@ pub spec fn share_a_side(first: Spot, second: Spot) -> Bool {
     and (first.row - second.row).abs() + (first.column - second.column).abs() == 1
 }
 
+pub fn Spot.neighbours(self) -> List<Spot> {
+  claim every spot: Spot { result.has(spot) == share_a_side(self, spot) }
+
+  [(-1, 0), (0, 1), (1, 0), (0, -1)].filter_map(((down, right)) => Spot {
+    level: @level,
+    row: try Size.of(@row + down),
+    column: try Size.of(@column + right),
+  })
+}
+
 pub fn spot_of(plan: Drawing, place: Place) -> Spot {
   claim if plan.squares.has(place) { is_at(plan, place, result) }
 

@@ -75,3 +75,16 @@ sed 's/>O/XO/' comb.txt > long_way.txt
 test "$(grep -c usually out)" = 25001
 "$PROGRAM" --usual comb.txt --keep-signs long_way.txt > kept
 test "$(grep -c usually kept)" = 1
+
+# One patch of 250,000 barriers on walls, which closes something only if it takes in the last space.
+python3 - <<'PYTHON'
+patch = ("X" * 500 + "\n") * 500
+for name, rows in [("yard", "\n" * 500 + ".P"), ("hit", patch + ".X"), ("missed", patch + ".P")]:
+    open(f"{name}.txt", "w").write(f"Level 1\n{rows}\nI>O\n")
+PYTHON
+"$PROGRAM" --usual yard.txt hit.txt > out
+test "$(head -n 1 out)" = 'Usable spaces: 0 of 1.'
+code=0
+"$PROGRAM" --usual yard.txt missed.txt 2> err || code=$?
+test "$code" = 2
+grep -q 'line 2, column 1: this X closes nothing' err
