@@ -616,6 +616,25 @@ test "a space is lost if the only way to it has a no entry sign" with scenarios 
   })
 }
 
+test "drivers whose cars can still leave get a no entry sign too" with scenarios {
+  usual = "Level 1\n..PP\nI>>>+>O\n....v\n....v\n....O\n"
+  drawn = "Level 1\n..PP\nX>>>+>O\n....v\n....X\n....O\n"
+  with_closure(usual, drawn, result => {
+    expect result == CommandResult {
+      stdout: """
+        Usable spaces: 0 of 2.
+
+        No entry signs
+          Level 1, line 3, column 5: no entry going south
+
+        Spaces lost
+          Level 1, line 2, columns 3-4: cars can still leave
+
+        """,
+    }
+  })
+}
+
 test "any other difference gives 2, and the first one's place" with scenarios {
   drawn = """
     // Drain repairs
