@@ -14,11 +14,11 @@ spec fn comes_in(garage: Garage, order: WorkOrder, car: Car) -> Bool {
     and not order.entrances_to_shut.has(car.place)
 }
 
-// The car has just come in, or has pulled out of a space that isn't lost.
+// The car has just come in, or has pulled out of a space that's usable or can still be left.
 spec fn sets_off(garage: Garage, spaces: [Space], order: WorkOrder, car: Car) -> Bool {
   opaque
   comes_in(garage, order, car) or any space in spaces {
-    not order.lost.has(space.place) and space.departure(garage) == car
+    order.lost.get(space.place) is none | some(:can_still_leave) and space.departure(garage) == car
   }
 }
 

@@ -490,9 +490,8 @@ fn check_obeying(page: Page, order: Str) {
     if page.closed.has(space) {
       expected_lost.push((space, "closed"))
     } else if page.leave(space) is some(driver) and page.moves_to_exit(driver) is not none {
-      if came_in.any(other => other.spot == driver.spot) {
-        leaving.push(driver)
-      } else {
+      leaving.push(driver)
+      if not came_in.any(other => other.spot == driver.spot) {
         expected_lost.push((space, "cars can still leave"))
       }
     } else {
@@ -501,7 +500,7 @@ fn check_obeying(page: Page, order: Str) {
   }
 
   expect lost == expected_lost
-  expect order.starts_with("Usable spaces: {leaving.size} of {spaces.size}.\n")
+  expect order.starts_with("Usable spaces: {spaces.size - expected_lost.size} of {spaces.size}.\n")
 
   drivers = obeying(page, no_entries, came_in + leaving)
   expect drivers.all(driver => page.moves_to_exit(driver) is not none)

@@ -43,7 +43,8 @@ pub fn of(garage: Garage, usual: Survey) -> WorkOrder {
     if space.opening is :toward(side) { opens_to(garage.plan, space.place, side) }
   }
 
-  // A driver who obeys the order is never trapped, and can reach every space that isn't lost.
+  // A driver who obeys the order is never trapped, even after leaving a space that's lost. One who
+  // comes in can reach every space that isn't.
   claim every car: Car {
     if may_be_at(garage, usual.spaces, result, car) { can_exit(garage, car) }
   }
