@@ -22,6 +22,7 @@
 13. `--keep-signs` only takes lines out of "Signs to change". It adds none, and alters nothing else in my work order.
 14. Without `--keep-signs`, no sign is left alone for having a way out: each one shows a shortest way.
 15. If I get a work order, every patch of barriers that I added closes something.
+16. If my space is usable, or its car can still leave, and I obey the work order, I'm never trapped, whichever turns I take.
 
 ## Other rules
 

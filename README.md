@@ -148,7 +148,7 @@ Spaces lost
 Names, lines and columns are those of FILE. There are up to four sections:
 
 1. **Entrances to shut.** Each entrance that isn't closed, but leads to no exit.
-2. **No entry signs.** Each move from a junction or an entrance that takes a driver from having a way out to having none, if a driver who obeys the order could meet it after coming in or leaving a usable space.
+2. **No entry signs.** Each move from a junction or an entrance that takes a driver from having a way out to having none, if a driver who obeys the order could meet it after coming in, or leaving a space that's usable or whose cars can still leave.
 3. **Signs to change.** The exit signs that differ from the usual ones, where "no way out" counts as a sign. One is left out if its junction, or the square that it's approached from, is closed.
 4. **Spaces lost.** Each space that's closed, or that a driver who obeys the order can't both reach and leave. Empty those that say `closed` or `cars can't leave` beforehand.
 
@@ -208,7 +208,7 @@ And with `--usual`:
 - **Comparing.** The drawings are refused exactly when their levels differ, a square differs in a way that isn't allowed, or a patch of added barriers closes nothing. The first of those reasons is given, with the first such square. Otherwise the closed squares are exactly those that differ, other than walls.
 - **A closure only takes away.** The moves are exactly the usual drawing's, less those that start on, end on or pass through a closed square. Nobody pulls out of a closed space, or onto a closed square.
 - **Getting out.** With the usual signs changed just as listed, following them from any usable space, or one whose cars can still leave, reaches an exit, so it never loops.
-- **Obeying the order.** A driver who comes in or leaves a usable space, and obeys the order, always has a way out. From the entrances that stay open, every space that isn't lost can be reached, and it can be left. No "no entry" sign bars a move that has a way out. Drivers in spaces listed as `cars can still leave` have to follow the exit signs, since their wrong turns may not be barred.
+- **Obeying the order.** A driver who comes in, or leaves a space that's usable or whose cars can still leave, and obeys the order, always has a way out, whichever turns they take. From the entrances that stay open, every space that isn't lost can be reached, and it can be left. No "no entry" sign bars a move that has a way out.
 - **The sections.** The entrances to shut, the no entry signs and the spaces lost, with their reasons, are exactly those described above. A sign is listed only if its way into the junction is still open, and the new sign differs from the usual one, which is given beside it. Once the signs are changed, the one at each open way in says "no way out" exactly when there's none, and otherwise gets the driver out. Without `--keep-signs`, that's in the fewest moves.
 - **Leaving signs alone.** `--keep-signs` only takes away signs to change, and alters no other finding. It takes one away only if the usual sign points to a way out. If such a sign is still listed, then with the signs changed as listed, a driver who went the usual way would be brought back to it. "Getting out" holds with it too.
 - **The exit code.** Drawings that can't be read or are refused give 2, and no output. A write that fails, other than to a closed pipe, gives 3. Otherwise, if the usual drawing has problems, just its report is printed and the code is 1. If it has none, just the work order is printed, and the code is 1 if there's an entrance to shut, and 0 if not.

@@ -122,8 +122,14 @@ pub fn of(garage: Garage, usual: Survey) -> WorkOrder {
 
   // A car that pulls out onto a junction may have a turn open to it that no other car has.
   leaving = usual.spaces
-    .filter(space => not lost.has(space.place))
+    .filter(space => lost.get(space.place) is none | some(:can_still_leave))
     .filter_map(space => space.departure(garage))
+  prove every car: Car {
+    leaving.has(car) == any space in usual.spaces {
+      lost.get(space.place) is none | some(:can_still_leave) and space.departure(garage) == car
+    }
+  }
+
   spec entrances = entering
   starts = entering + leaving
   found = traps.find(garage, starts, ways_out)

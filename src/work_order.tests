@@ -33,10 +33,11 @@ test "the no entry signs at one place go north, east, south, west, whoever meets
     == [no_entry(3, 3, :south), no_entry(3, 3, :west), no_entry(4, 3, :west)]
 }
 
-test "a turn that only a parked car can take has a sign just while its space is usable" {
+test "a turn that only a parked car can take has a sign just while it can leave" {
   // All who drive in come to column 2 from the east, so they can't turn that way.
   usual = [".SI", "O++>O"]
   expect order_for(usual, [".SI", "O++XO"]).no_entries == [no_entry(3, 2, :east)]
+  expect order_for(usual, [".SX", "O++XO"]).no_entries == [no_entry(3, 2, :east)]
   expect order_for(usual, [".#I", "O++XO"]).no_entries.is_empty()
 }
 

@@ -240,11 +240,15 @@ proof fn drivers_fit_order(
     entering.has(car) == (garage.plan.at(car.place) is :entrance)
   }
 
-  require every space in spaces { order.lost.has(space.place) or can_leave(garage, space) }
+  require every space in spaces {
+    if order.lost.get(space.place) is none | some(:can_still_leave) { can_leave(garage, space) }
+  }
+
   require every car: Car {
     starts.has(car)
       == (entering.has(car) or any space in spaces {
-        not order.lost.has(space.place) and space.departure(garage) == car
+        order.lost.get(space.place) is none | some(:can_still_leave)
+          and space.departure(garage) == car
       })
   }
 
