@@ -108,6 +108,23 @@ test "a gap in the drawing is a problem, even if nobody is trapped" with scenari
   })
 }
 
+test "a misplaced + is a gap, though it touches either end of a ramp" with scenarios {
+  input = "Level 1\n.PP\nI>>>a\n....+\n....v\n....O\nLevel 2\na>>O\n+\nv\nO\n"
+  with_tool(() => {
+    expect run_command("", input: input) == CommandResult {
+      exit_code: 1,
+      stdout: """
+        2 levels, 2 spaces, 2 usable.
+
+        Gaps in the drawing
+          Level 1, line 4, column 5: nothing leads into this junction. Is the + out of its lane?
+          Level 2, line 9, column 1: nothing leads into this junction. Is the + out of its lane?
+
+        """,
+    }
+  })
+}
+
 const problem_titles: List<Text> = [
   "Gaps in the drawing",
   "Unmatched ramps",
