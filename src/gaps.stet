@@ -1,14 +1,38 @@
 // Things that seem to have been left out of the drawing.
 import ./drawing { Drawing }
-import ./grid { Direction, Place, opposite }
+import ./grid { Car, Direction, Place, opposite }
+import ./ramps { is_unmatched }
 import ./roads { Garage }
+import ./routes { can_move }
 
 // A loose lane is most often a fork that was drawn without its +, and so would get no sign.
 pub type Gap = no_entrance | no_exit | loose_lane(Place)
 
+pub spec fn has_way_in(garage: Garage, place: Place) -> Bool {
+  opaque
+  any from: Car {
+    any car: Car { can_move(garage, from, car) and car.place == place }
+  }
+}
+
+// The place touches a barrier, or an end of a ramp that doesn't match.
+spec fn is_excused(plan: Drawing, place: Place) -> Bool {
+  any side: Direction {
+    plan.beside(place, side) is :barrier
+      or (plan.beside(place, side) is :ramp(name) and is_unmatched(plan, name))
+  }
+}
+
 pub fn find(garage: Garage) -> List<Gap> {
   claim result.has(:no_entrance) == every place: Place { garage.plan.at(place) is not :entrance }
   claim result.has(:no_exit) == every place: Place { garage.plan.at(place) is not :exit }
+
+  // A junction that nothing leads into is listed, unless it's excused.
+  claim every place: Place {
+    if garage.plan.at(place) is :junction and not has_way_in(garage, place) {
+      result.has(:loose_lane(place)) == not is_excused(garage.plan, place)
+    }
+  }
 
   var gaps = List<Gap>()
   if garage.plan.places_of(:entrance).is_empty() { gaps.push(:no_entrance) }
@@ -44,17 +68,39 @@ fn may_begin_at(plan: Drawing, place: Place) -> Bool {
 
 // Adds all that each start leads to, in turn, and returns the starts that hadn't been seen by then.
 fn explore(garage: Garage, starts: [Place], edit seen: Set<Place>) -> List<Place> {
-  var new_starts = List<Place>()
-  for start in starts {
-    if not seen.add(start) { continue }
-    new_starts.push(start)
-    var waiting = garage.cars_at(start)
-    while waiting.pop() is some(car) {
-      for next in garage.next_cars(car) {
-        if seen.add(next.place) { waiting.append(garage.cars_at(next.place)) }
-      }
+  claim every place: Place {
+    if not has_way_in(garage, place) {
+      seen.has(place) == ((old seen).has(place) or starts.has(place))
+        and result.has(place) == (starts.has(place) and not (old seen).has(place))
     }
   }
 
+  var new_starts = List<Place>()
+  for index, start in starts {
+    invariant every place: Place {
+      if not has_way_in(garage, place) {
+        seen.has(place) == ((old seen).has(place) or starts[..index].has(place))
+          and new_starts.has(place) == (starts[..index].has(place) and not (old seen).has(place))
+      }
+    }
+
+    if not seen.add(start) { continue }
+    new_starts.push(start)
+    follow(garage, start, edit seen)
+  }
+
   new_starts
+}
+
+fn follow(garage: Garage, start: Place, edit seen: Set<Place>) {
+  claim every place: Place {
+    has_way_in(garage, place) or seen.has(place) == (old seen).has(place)
+  }
+
+  var waiting = garage.cars_at(start)
+  while waiting.pop() is some(car) {
+    for next in garage.next_cars(car) {
+      if seen.add(next.place) { waiting.append(garage.cars_at(next.place)) }
+    }
+  }
 }

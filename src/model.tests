@@ -127,12 +127,14 @@ fn Page.go_as_usual(self, driver: Driver, step: Step) -> Driver? {
   if is_open { Driver { spot, facing: step } } else { none }
 }
 
-// Whether this is an entrance, or comes after a barrier or a ramp.
+// Whether this is an entrance, comes after a barrier, is a ramp's arrow, or is a junction that
+// touches an unmatched ramp.
 fn Page.may_begin(self, spot: Spot) -> Bool {
   here = @at(spot)
   here == 'I' or steps.any(step => match @at(after(spot, back(step))) {
     'X' => here != arrow_for(back(step))
-    'a' | 'b' => here == '+' or here == arrow_for(step)
+    'a' | 'b' if here == '+' => @ramp_fault(after(spot, back(step))) is not none
+    'a' | 'b' => here == arrow_for(step)
     else => false
   })
 }

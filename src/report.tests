@@ -285,22 +285,33 @@ test "every section of the report agrees with a model driver" (seed: u64) {
   check_report(page, report_on(page))
 }
 
-test "with no barriers or ramps, all of the road is reached from an entrance or a listed gap" {
+fn check_all_is_reached(page: Page) {
+  var starts = entering(page)
+  for end in page.spots_of("ab") {
+    starts.append(steps.filter_map(facing => {
+      page.go(Driver { spot: after(end, back(facing)), facing }, facing)
+    }))
+  }
+
+  for line in lines_under(report_on(page), "Gaps in the drawing") {
+    (where_it_is, some(_)) = line.cut_text(": ") else continue
+    starts.append(steps.map(facing => Driver { spot: spots_in(where_it_is)[0], facing }))
+  }
+
+  reached = Set.of(page.explore(starts).keys().map(driver => driver.spot))
+  expect page.spots_of("^>v<+").filter(spot => not reached.has(spot)) == []
+}
+
+test "with no barriers, all of the road is reached from an entrance, a ramp or a listed gap" {
   for seed in 0..300 {
     for drawn in [random_page(u64(seed)), random_ramps(u64(seed))] {
-      page = Page {
-        lines: drawn.lines.map(line => line.replace("X", "+").replace("a", ".").replace("b", ".")),
+      var page = Page { lines: drawn.lines.map(line => line.replace("X", "+")) }
+      ends = page.spots_of("ab")
+      unmatched = ends.filter(end => page.ramp_fault(end) is not none)
+      for rubbed_out in [unmatched, ends] {
+        for end in rubbed_out { draw_over(edit page, end, '.') }
+        check_all_is_reached(page)
       }
-
-      report = report_on(page)
-      var starts = entering(page)
-      for line in lines_under(report, "Gaps in the drawing") {
-        (where_it_is, some(_)) = line.cut_text(": ") else continue
-        starts.append(steps.map(facing => Driver { spot: spots_in(where_it_is)[0], facing }))
-      }
-
-      reached = Set.of(page.explore(starts).keys().map(driver => driver.spot))
-      expect page.spots_of("^>v<+").filter(spot => not reached.has(spot)) == []
     }
   }
 }

@@ -1,5 +1,5 @@
 // Gathers all that there is to say about a drawing.
-import ./gaps { Gap }
+import ./gaps { Gap, has_way_in }
 import ./grid { Car, Direction, Place }
 import ./parking { Space, can_leave, can_reach }
 import ./ramps { Unmatched, is_listed, is_unmatched }
@@ -126,6 +126,13 @@ pub fn of(garage: Garage) -> Survey {
         can_reach(garage, entering_cars(garage), space) and can_leave(garage, space)
       })
       and every name: Char { not is_unmatched(garage.plan, name) }
+  }
+
+  // With no barriers, it's only all clear if something leads into every junction.
+  claim if result.is_all_clear() and every place: Place { garage.plan.at(place) is not :barrier } {
+    every place: Place {
+      if garage.plan.at(place) is :junction { has_way_in(garage, place) }
+    }
   }
 
   ways_out = routes.to_exits(garage)
