@@ -43,7 +43,7 @@ The rest:
 - A ramp needs its own arrow at each end, so a `+` that touches one doesn't lead onto it.
 - A ramp is listed for one reason. An end that may be closed doesn't count as leading out, so "may be closed" is the reason even if the other end's arrow points away too.
 - A space that a lane points straight into can be reached but not left, since leaving would go against the arrow.
-- "Gaps in the drawing" lists a missing entrance or exit, and any lane, junction or loop that nothing leads into, unless it begins beside a barrier or after a ramp. Each is listed once, where it begins, and a loop at its first square on the page.
+- "Gaps in the drawing" lists a missing entrance or exit, and any lane, junction or loop that nothing leads into, unless it begins beside a barrier, at a ramp's own arrow, or at a junction that touches an end that's listed under "Unmatched ramps". Each is listed once, where it begins, and a loop at its first square on the page.
 - Control characters in a level's name are replaced in the report.
 - The file is UTF-8, with LF or CR LF. Any other line break within a line, a tab or an unknown symbol in a row, a row before the first heading, or two levels with the same name (in any case) stops the run, and only the first such mistake is reported.
 

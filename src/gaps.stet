@@ -47,7 +47,7 @@ fn loose_lanes(garage: Garage) -> List<Place> {
   road = garage.plan.squares.keys()
     .filter(place => garage.plan.at(place) is :arrow(_) | :junction | :entrance)
   var explained = Set<Place>()
-  _ = explore(garage, road.filter(place => may_begin_at(garage.plan, place)), edit explained)
+  _ = explore(garage, road.filter(place => may_begin_at(garage, place)), edit explained)
 
   // One that's found early may lie along a stretch that's found later, so go over them backwards.
   var seen = copy explained
@@ -56,11 +56,17 @@ fn loose_lanes(garage: Garage) -> List<Place> {
 }
 
 // A lane may begin after a barrier. One that begins at a bad ramp is reported with the ramp.
-fn may_begin_at(plan: Drawing, place: Place) -> Bool {
+// A ramp that matches leads only to its own arrow, and never to a junction beside it.
+fn may_begin_at(garage: Garage, place: Place) -> Bool {
+  plan = garage.plan
   match plan.at(place) {
     :arrow(pointing) => plan.beside(place, opposite(pointing)) is :ramp(_)
       or Direction.all.any(side => side != pointing and plan.beside(place, side) is :barrier)
-    :junction => Direction.all.any(side => plan.beside(place, side) is :barrier | :ramp(_))
+    :junction => Direction.all.any(side => match plan.beside(place, side) {
+      :barrier => true
+      :ramp(name) => garage.unmatched_ramps.any(ramp => ramp.name == name)
+      else => false
+    })
     :entrance => true
     :exit | :barrier | :ramp(_) | :space(_) | :wall => false
   }

@@ -33,3 +33,13 @@ test "a junction or a loop that a barrier cuts off isn't a gap" {
 test "a barrier hides a lane that nothing leads into" {
   expect find(garage_of(["I>X>O", "..v", "..O"])).is_empty()
 }
+
+test "a + isn't excused by either end of a ramp that matches, whether it's open or closed" {
+  (way_in, way_out) = (each("I>a", "IXa"), each("a>O", "aXO"))
+  expect find(garage_of([way_in, "..+", "Level 2", way_out, "+"]))
+    == [:loose_lane(Place { line: 3, column: 3 }), :loose_lane(Place { line: 6, column: 1 })]
+}
+
+test "a + is excused by an end of a ramp that's unmatched" {
+  expect find(garage_of(["I>a", "Level 2", "a+>O"])).is_empty()
+}
