@@ -125,6 +125,40 @@ test "a misplaced + is a gap, though it touches either end of a ramp" with scena
   })
 }
 
+test "an exit that nothing leads into is a gap" with scenarios {
+  with_tool(() => {
+    expect run_command("", input: "Level 1\n.PP\nI>>>>>>>>O\n...O\n") == CommandResult {
+      exit_code: 1,
+      stdout: """
+        1 level, 2 spaces, 2 usable.
+
+        Gaps in the drawing
+          Level 1, line 4, column 4: nothing leads into this exit. Is a + missing?
+
+        """,
+    }
+  })
+}
+
+test "such exits are in reading order with the lanes, and a loose lane's exit isn't one"
+    with scenarios {
+  input = "Level 1\n.PP\nI>>>>>>>>O\n...O..v\n......O..O\n"
+  with_tool(() => {
+    expect run_command("", input: input) == CommandResult {
+      exit_code: 1,
+      stdout: """
+        1 level, 2 spaces, 2 usable.
+
+        Gaps in the drawing
+          Level 1, line 4, column 4: nothing leads into this exit. Is a + missing?
+          Level 1, line 4, column 7: nothing leads into this lane. Is a + missing?
+          Level 1, line 5, column 10: nothing leads into this exit. Is a + missing?
+
+        """,
+    }
+  })
+}
+
 const problem_titles: List<Text> = [
   "Gaps in the drawing",
   "Unmatched ramps",
