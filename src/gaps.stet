@@ -27,9 +27,9 @@ pub fn find(garage: Garage) -> List<Gap> {
   claim result.has(:no_entrance) == every place: Place { garage.plan.at(place) is not :entrance }
   claim result.has(:no_exit) == every place: Place { garage.plan.at(place) is not :exit }
 
-  // A junction that nothing leads into is listed, unless it's excused.
+  // A junction or an exit that nothing leads into is listed, unless it's excused.
   claim every place: Place {
-    if garage.plan.at(place) is :junction and not has_way_in(garage, place) {
+    if garage.plan.at(place) is :junction | :exit and not has_way_in(garage, place) {
       result.has(:loose_lane(place)) == not is_excused(garage.plan, place)
     }
   }

@@ -152,6 +152,19 @@ pub fn Page.loose_spots(self) -> List<Spot> {
   }))
 }
 
+// The exits that no arrow points into, and that touch no junction, barrier or unmatched ramp.
+pub fn Page.loose_exits(self) -> List<Spot> {
+  @spots_of("O").filter(
+    exit => @arrows_in(exit).is_empty() and steps.all(step => {
+      match @at(after(exit, step)) {
+        '+' | 'X' => false
+        'a' | 'b' => @ramp_fault(after(exit, step)) is none
+        else => true
+      }
+    })
+  )
+}
+
 // Returns all the drivers that these can become, with the fewest moves that it takes.
 pub fn Page.explore(self, starts: [Driver]) -> Map<Driver, Int> {
   var moves = Map<Driver, Int>(), wave = copy starts, count = 0

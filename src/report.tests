@@ -253,11 +253,11 @@ fn check_gaps(page: Page, report: Str) {
   var expected = List<Text>()
   if page.spots_of("I").is_empty() { expected.push("There's no entrance (I).") }
   if page.spots_of("O").is_empty() { expected.push("There's no exit (O).") }
-  for spot in page.loose_spots() {
-    what = if page.at(spot) == '+' {
-      "junction. Is the + out of its lane?"
-    } else {
-      "lane. Is a + missing?"
+  for spot in (page.loose_spots() + page.loose_exits()).sorted() {
+    what = match page.at(spot) {
+      '+' => "junction. Is the + out of its lane?"
+      'O' => "exit. Is a + missing?"
+      else => "lane. Is a + missing?"
     }
 
     expected.push("{label_on(page, spot)}: nothing leads into this {what}")
@@ -299,7 +299,7 @@ fn check_all_is_reached(page: Page) {
   }
 
   reached = Set.of(page.explore(starts).keys().map(driver => driver.spot))
-  expect page.spots_of("^>v<+").filter(spot => not reached.has(spot)) == []
+  expect page.spots_of("^>v<+O").filter(spot => not reached.has(spot)) == []
 }
 
 test "with no barriers, all of the road is reached from an entrance, a ramp or a listed gap" {

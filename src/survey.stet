@@ -128,10 +128,10 @@ pub fn of(garage: Garage) -> Survey {
       and every name: Char { not is_unmatched(garage.plan, name) }
   }
 
-  // With no barriers, it's only all clear if something leads into every junction.
+  // With no barriers, it's only all clear if something leads into every junction and every exit.
   claim if result.is_all_clear() and every place: Place { garage.plan.at(place) is not :barrier } {
     every place: Place {
-      if garage.plan.at(place) is :junction { has_way_in(garage, place) }
+      if garage.plan.at(place) is :junction | :exit { has_way_in(garage, place) }
     }
   }
 
