@@ -23,6 +23,7 @@
 14. Without `--keep-signs`, no sign is left alone for having a way out: each one shows a shortest way.
 15. If I get a work order, every patch of barriers that I added closes something.
 16. If my space is usable, or its car can still leave, and I obey the work order, I'm never trapped, whichever turns I take.
+17. If a drawing with no barriers gets exit code 0, something leads into every junction and every exit.
 
 ## Other rules
 

@@ -98,7 +98,7 @@ Begin each level with a line such as `Level 1` or `Level Roof`. Text after `//` 
 - **Ramps** are one-way. Draw the same letter or digit on two levels, with an arrow pointing into one end and an arrow pointing away from the other, as in `>a` and `a>`. To close one, put a barrier on either arrow. Letters such as `é` and `λ` will do if you run out.
 - **Ramps that may be closed.** Take an end that has a barrier beside it, no arrow pointing into it, and just one arrow pointing away. If the square to that arrow's left or right is an arrow pointing into it, or a barrier, it may be another lane's bend, with the ramp's own arrow under the barrier beside the end. So nobody is sent onto the ramp, and it's listed as "may be closed", unless it's listed for not having two ends on different levels, or for an unclear end. This can list a ramp that's really open. If it does, draw that end a square further from the other lane or the barriers. It never applies to an end with no barrier beside it, so closing one of two ramps that lie side by side leaves the other open.
 - **Spaces.** A `P` opens onto the lane that it touches. If it touches several, as at the end of a row, it opens the same way as a space next to it whose side is plain. If that doesn't settle it, the space is listed as unclear, and you can draw `N`, `E`, `S` or `W` in its place.
-- **Gaps.** A junction that nothing leads into is listed under "Gaps in the drawing". It's only excused by touching a barrier, or an end that's listed under "Unmatched ramps".
+- **Gaps.** A junction that nothing leads into is listed under "Gaps in the drawing", and so is an exit that no arrow points into and no junction touches. Either is only excused by touching a barrier, or an end that's listed under "Unmatched ramps".
 
 ## A work order for a closure
 
@@ -182,7 +182,7 @@ With one drawing, the checker has to guess what's under each barrier. The same g
 **Check the drawing before you add barriers,** and again afterwards. `X` is the only symbol for a barrier, and it doesn't say what's under it or which way that ran. So it can hide a mistake:
 
 - **In a ramp.** An end with a barrier beside it and no arrow counts as closed, even if the barrier was meant for a lane that runs past. So `>>a` on both levels is listed, but `>Xa` on both isn't. And a barrier on the extra arrow of an unclear end can open the ramp: `>a>` is listed, but `Xa>` is a way off it.
-- **A lane that nothing leads into** isn't listed as a gap if it begins beside a barrier.
+- **A lane that nothing leads into** isn't listed as a gap if it begins beside a barrier. Nor is a junction or an exit that touches one.
 
 **Close a lane with `X`, and a space with `#`.** The checker can't tell if they're swapped:
 
@@ -202,7 +202,7 @@ The proofs take the drawing at its word. They don't rule out a mistake that's hi
 - **Spaces.** Every space is judged once, by the open side that "Drawing a garage" gives it. It's usable exactly when permitted moves lead to its lane from an entrance, and from it to an exit. Drawing barriers over lanes never changes which side is open.
 - **Signs.** Following the arrows and the exit signs from any usable space reaches an exit, so it never loops. There's a sign for every way into a junction, from a lane or a space, and for nothing else. It says "no way out" exactly when there's none, and otherwise the signs get the driver out in the fewest moves. A left or right turn is the driver's own.
 - **Traps.** A wrong turn, a dead end or an entrance with no way out is listed exactly when a driver could meet it, after coming in by an entrance or pulling out of a space that can be reached. If no trap is listed, an exit can be reached from anywhere that a driver can get to before parking.
-- **Gaps.** A junction that no permitted move leads into is listed, unless it's excused as described above. So if a drawing with no barriers gets exit code 0, some move leads into every junction. That move needn't be one that a driver can get to.
+- **Gaps.** A junction or an exit that no permitted move leads into is listed, unless it's excused as described above. So if a drawing with no barriers gets exit code 0, some move leads into every junction and every exit. That move needn't be one that a driver can get to.
 - **The exit code, without `--usual`.** A drawing that's refused gives 2. A write that fails, other than to a closed pipe, gives 3. Otherwise the report is printed, and the code is 0 if it lists no gap, unmatched ramp, trap or unusable space, and 1 if it lists any. So a garage that gets 0 has an entrance, every ramp matches or counts as closed, every space is usable and nobody who drives in is trapped.
 
 And with `--usual`:

@@ -5,7 +5,8 @@ import ./ramps { is_unmatched }
 import ./roads { Garage }
 import ./routes { can_move }
 
-// A loose lane is most often a fork that was drawn without its +, and so would get no sign.
+// A loose lane is most often a fork that was drawn without its +, and so would get no sign. It may
+// begin at an arrow or a junction, or be just an exit.
 pub type Gap = no_entrance | no_exit | loose_lane(Place)
 
 pub spec fn has_way_in(garage: Garage, place: Place) -> Bool {
@@ -45,7 +46,7 @@ pub fn find(garage: Garage) -> List<Gap> {
 // no beginning, so it's given by its first square on the page.
 fn loose_lanes(garage: Garage) -> List<Place> {
   road = garage.plan.squares.keys()
-    .filter(place => garage.plan.at(place) is :arrow(_) | :junction | :entrance)
+    .filter(place => garage.plan.at(place) is :arrow(_) | :junction | :entrance | :exit)
   var explained = Set<Place>()
   _ = explore(garage, road.filter(place => may_begin_at(garage, place)), edit explained)
 
@@ -56,19 +57,19 @@ fn loose_lanes(garage: Garage) -> List<Place> {
 }
 
 // A lane may begin after a barrier. One that begins at a bad ramp is reported with the ramp.
-// A ramp that matches leads only to its own arrow, and never to a junction beside it.
+// A ramp that matches leads only to its own arrow, and never to a junction or an exit beside it.
 fn may_begin_at(garage: Garage, place: Place) -> Bool {
   plan = garage.plan
   match plan.at(place) {
     :arrow(pointing) => plan.beside(place, opposite(pointing)) is :ramp(_)
       or Direction.all.any(side => side != pointing and plan.beside(place, side) is :barrier)
-    :junction => Direction.all.any(side => match plan.beside(place, side) {
+    :junction | :exit => Direction.all.any(side => match plan.beside(place, side) {
       :barrier => true
       :ramp(name) => garage.unmatched_ramps.any(ramp => ramp.name == name)
       else => false
     })
     :entrance => true
-    :exit | :barrier | :ramp(_) | :space(_) | :wall => false
+    :barrier | :ramp(_) | :space(_) | :wall => false
   }
 }
 

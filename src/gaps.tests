@@ -34,12 +34,19 @@ test "a barrier hides a lane that nothing leads into" {
   expect find(garage_of(["I>X>O", "..v", "..O"])).is_empty()
 }
 
-test "a + isn't excused by either end of a ramp that matches, whether it's open or closed" {
-  (way_in, way_out) = (each("I>a", "IXa"), each("a>O", "aXO"))
-  expect find(garage_of([way_in, "..+", "Level 2", way_out, "+"]))
+test "no + or exit is excused by either end of a ramp that matches, whether it's open or closed" {
+  (way_in, way_out, symbol) = (each("I>a", "IXa"), each("a>O", "aXO"), each("+", "O"))
+  expect find(garage_of([way_in, "..{symbol}", "Level 2", way_out, symbol]))
     == [:loose_lane(Place { line: 3, column: 3 }), :loose_lane(Place { line: 6, column: 1 })]
 }
 
 test "a + is excused by an end of a ramp that's unmatched" {
   expect find(garage_of(["I>a", "Level 2", "a+>O"])).is_empty()
+}
+
+test "an exit needs an arrow into it, or a junction, a barrier or an unmatched ramp beside it" {
+  for symbol in "^>v<+IOXPa.".chars {
+    is_listed = find(garage_of(["{symbol}O"])).has(:loose_lane(Place { line: 2, column: 2 }))
+    expect is_listed == (symbol is not '>' | '+' | 'X' | 'a')
+  }
 }

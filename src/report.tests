@@ -404,10 +404,11 @@ fn mended(take page: Page) -> Page? {
   loop {
     report = report_on(page)
     if report.contains("There's no ") { return none }
-    traps = remarks(report, "Traps")
+    (gaps, traps) = (remarks(report, "Gaps in the drawing"), remarks(report, "Traps"))
     mends = [
       (remarks(report, "Unmatched ramps"), u8('.')),
-      (remarks(report, "Gaps in the drawing"), u8('I')),
+      (gaps.filter(gap => gap.1.contains("this exit")), u8('.')),
+      (gaps, u8('I')),
       (traps.filter(trap => trap.1.starts_with("dead end")), u8('O')),
       (traps, u8('O')),
       (remarks(report, "Spaces that can't be used"), u8('.')),
