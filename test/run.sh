@@ -36,10 +36,10 @@ expect_text err 'no such file or folder'
 expect_exit 0 --help
 expect_text out usage
 
-# A report that can't be written gives 3, whatever it would have said.
+# Output that can't be written gives 3, whatever it would have said.
 if [ -w /dev/full ]; then
   for arguments in sound.txt barred.txt '--usual sound.txt sound.txt' '--usual sound.txt shut.txt' \
-      '--usual barred.txt barred.txt'; do
+      '--usual barred.txt barred.txt' --help -h; do
     code=0
     "$PROGRAM" $arguments > /dev/full 2> err || code=$?
     [ "$code" = 3 ] || { echo "$arguments: expected exit code 3 on a full disk, but got $code"; exit 1; }
