@@ -62,6 +62,12 @@ fn main() -> u8 {
   claim every check_drawing(_, _) returned exit_code { result == exit_code }
   claim every plan_closure(_, _, _) returned exit_code { result == exit_code }
 
+  // All output goes through `print`, and gives 3 if it's lost. The library prints none by itself.
+  claim (result == 3) == io.with_stdout failed _
+  claim never uses Stdout except [cli.read, cli.report, print]
+  claim Console.print never called
+  claim Console.line never called
+
   // Signs are kept just if the command line asks for that.
   claim before plan_closure(_, _, keeps_signs) {
     last cli.read<Options> returned given and keeps_signs == given.keep_signs
