@@ -9,7 +9,7 @@ Build it with `stet build -o garage`, and then:
     ./garage --usual examples/market.txt examples/market-closed.txt    # a work order for a closure
     ./garage --usual USUAL --keep-signs FILE   # the same, with fewer signs to change
 
-It exits with 0 if all is well, 1 if it lists any problem, 2 if the drawing or the command line can't be read, and 3 if the report couldn't be written. For `--usual`, see "A work order for a closure". If a pipe's reader stops early, as `head` does, it ends quietly with 141.
+It exits with 0 if all is well, 1 if it lists any problem, 2 if the drawing or the command line can't be read, and 3 if the report or the help couldn't be written. For `--usual`, see "A work order for a closure". If a pipe's reader stops early, as `head` does, it ends quietly with 141.
 
 ## An example
 
@@ -203,7 +203,7 @@ The proofs take the drawing at its word. They don't rule out a mistake that's hi
 - **Signs.** Following the arrows and the exit signs from any usable space reaches an exit, so it never loops. There's a sign for every way into a junction, from a lane or a space, and for nothing else. It says "no way out" exactly when there's none, and otherwise the signs get the driver out in the fewest moves. A left or right turn is the driver's own.
 - **Traps.** A wrong turn, a dead end or an entrance with no way out is listed exactly when a driver could meet it, after coming in by an entrance or pulling out of a space that can be reached. If no trap is listed, an exit can be reached from anywhere that a driver can get to before parking.
 - **Gaps.** A junction or an exit that no permitted move leads into is listed, unless it's excused as described above. So if a drawing with no barriers gets exit code 0, some move leads into every junction and every exit. That move needn't be one that a driver can get to.
-- **The exit code, without `--usual`.** A drawing that's refused gives 2. A write that fails, other than to a closed pipe, gives 3. Otherwise the report is printed, and the code is 0 if it lists no gap, unmatched ramp, trap or unusable space, and 1 if it lists any. So a garage that gets 0 has an entrance, every ramp matches or counts as closed, every space is usable and nobody who drives in is trapped.
+- **The exit code, without `--usual`.** A drawing that's refused gives 2. A write that fails, other than to a closed pipe, gives 3, even for `--help`. Otherwise the report is printed, and the code is 0 if it lists no gap, unmatched ramp, trap or unusable space, and 1 if it lists any. So a garage that gets 0 has an entrance, every ramp matches or counts as closed, every space is usable and nobody who drives in is trapped.
 
 And with `--usual`:
 
@@ -228,7 +228,7 @@ These are only tested, by examples and by comparing the printed report or work o
 These are tested by examples alone:
 
 - that the command reads the files that you name, takes the right one for the usual drawing, and acts on `--usual` and `--spaces`
-- `--help`, and the wording of errors
+- what `--help` prints, and the wording of errors
 - the exit code for a bad command line, a missing file or a closed pipe
 
 No rule is left to a check at run time.

@@ -57,10 +57,12 @@ fn main() -> u8 {
   claim cli.read failed _ or result == 2 or survey.of called
 
   // The output and the exit code are those of the one job that was done.
-  claim check_drawing.calls.size + plan_closure.calls.size <= 1
-  claim never uses Stdout except [cli.read, cli.report, check_drawing, plan_closure]
+  claim check_drawing.calls.size + plan_closure.calls.size + print_help.calls.size <= 1
+  claim never uses Stdout except [cli.read, cli.report, check_drawing, plan_closure, print_help]
   claim every check_drawing(_, _) returned exit_code { result == exit_code }
   claim every plan_closure(_, _, _) returned exit_code { result == exit_code }
+  claim every print_help(_) returned exit_code { result == exit_code }
+  claim before print_help(_) { cli.read failed _ }
 
   // All output goes through `print`, and gives 3 if it's lost. The library prints none by itself.
   claim (result == 3) == io.with_stdout failed _
@@ -73,7 +75,10 @@ fn main() -> u8 {
     last cli.read<Options> returned given and keeps_signs == given.keep_signs
   }
 
-  options = cli.read<Options>("garage") catch e { return cli.report(e) }
+  options = cli.read<Options>("garage", prints_help: false) catch e {
+    return if e.reason is :help { print_help(e.help) } else { cli.report(e) }
+  }
+
   if options.keep_signs and options.usual is none {
     return cli.report(cli.invalid("garage", "--keep-signs can only be used with --usual"))
   }
@@ -85,6 +90,8 @@ fn main() -> u8 {
 
   plan_closure(usual.path(), options.file?.path(), options.keep_signs)
 }
+
+fn print_help(lines: [LogLine]) -> u8 { print(lines.map(line => "{line}\n").join(""), 0) }
 
 fn check_drawing(file: Path?, lists_spaces: Bool) -> u8 {
   // A drawing that's read is surveyed just as it was drawn. One that isn't gives 2.
