@@ -2,8 +2,7 @@
 
 ## Open questions about the spec
 
-- **Is it right that `--keep-signs` sometimes lists a sign that still points to a way out?** Its ticket says to leave every such sign alone. But the signs further on may bring drivers straight back to it, and they'd go round forever, against rules 1 and 11. So that sign is still listed. README.md has an example.
-- **Should that also go for a circle that the signs lead into from no space?** Rule 11 only speaks of spaces. It's broken all the same, since a driver who finds nowhere to park, or takes a wrong turn, follows the exit signs too.
+None.
 
 ## Rules that must always hold
 
@@ -30,11 +29,13 @@
 The owner has settled these:
 
 - There are no two-way lanes or ramps, and no U-turns, whether at a junction or by pulling into a space. `X` is the only symbol for a barrier, and has no direction.
-- Junctions that touch, with no lane straight through them, can be crossed either way.
+- Junctions that touch, with no lane straight through them, can be crossed either way. Two turns at junctions that touch aren't a U-turn.
+- A `+` leads to any exit that it touches, even one with an arrow of its own.
 - A space that touches several lanes follows its row, or is unclear.
 - Without `--usual`, `X` is always a closed piece of lane, and `#` closes a space.
 - A ramp's end with a barrier beside it and no arrow counts as closed, even if the barrier was meant for another lane or hides a mistake. With `--usual`, that's only so of the usual drawing's own barriers.
 - Without `--usual`, a section that's closed on purpose is listed like any other, with exit code 1.
+- `--keep-signs` still lists a sign that drivers would be brought back to, even in a circle that no space leads into.
 
 The rest:
 
@@ -44,7 +45,7 @@ The rest:
 - A ramp needs its own arrow at each end, so a `+` that touches one doesn't lead onto it.
 - A ramp is listed for one reason. An end that may be closed doesn't count as leading out, so "may be closed" is the reason even if the other end's arrow points away too.
 - A space that a lane points straight into can be reached but not left, since leaving would go against the arrow.
-- "Gaps in the drawing" lists a missing entrance or exit, and any lane, junction or loop that nothing leads into, unless it begins beside a barrier, at a ramp's own arrow, or at a junction that touches an end that's listed under "Unmatched ramps". Each is listed once, where it begins, and a loop at its first square on the page.
+- "Gaps in the drawing" lists a missing entrance or exit, and any lane, junction or loop that nothing leads into, unless it begins beside a barrier, at a ramp's own arrow, or at a junction that touches an end that's listed under "Unmatched ramps". Each is listed once, where it begins, and a loop at its first square on the page. Exits that nothing leads into are in reading order with them.
 - Control characters in a level's name are replaced in the report.
 - The file is UTF-8, with LF or CR LF. Any other line break within a line, a tab or an unknown symbol in a row, a row before the first heading, or two levels with the same name (in any case) stops the run, and only the first such mistake is reported.
 
