@@ -101,6 +101,8 @@ fn stray_barriers(usual: Drawing, drawn: Drawing) -> List<Spot> {
   added = added_barriers(usual, drawn)
   closing = added.keys().filter(spot => square_at(usual, spot) is not :wall)
   joined = graph.reachable(closing, spot => spot.neighbours().filter(next => added.has(next)))
+
+  // The search has all of its starts, and every added barrier that touches one that it has.
   prove every spot: Spot {
     if added.has(spot) and square_at(usual, spot) is not :wall { joined.has(spot) }
   }
