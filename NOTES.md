@@ -2,7 +2,7 @@
 
 ## Open questions about the spec
 
-None.
+- **Should a loop through ramps be a gap if nothing else leads into it?** `Level 1/I>O//a>+>b/..O/Level 2/b>a`, where `/` is a line break, gets exit code 0, though nobody can drive onto that loop. Rule 17 holds, since its own lanes lead into its junction and its exit. A loop on one level is listed, and so is any space on this one.
 
 ## Rules that must always hold
 
