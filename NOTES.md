@@ -1,51 +1,29 @@
 # Notes
 
-## Open questions about the spec
-
-- **Should a loop through ramps be a gap if nothing else leads into it?** `Level 1/I>O//a>+>b/..O/Level 2/b>a`, where `/` is a line break, gets exit code 0, though nobody can drive onto that loop. Rule 17 holds, since its own lanes lead into its junction and its exit. A loop on one level is listed, and so is any space on this one.
-
 ## Rules that must always hold
 
-1. If I follow the exit signs from a usable space, I get to an exit, and never go round in circles.
+1. If I follow the exit signs from a usable space, I get to an exit, and never go round in circles. During a closure, that's so with the usual signs changed just as the work order lists, with or without `--keep-signs`, and from a space whose car can still leave too.
 2. I'm never sent against an arrow, back along a lane that runs straight through junctions, through a barrier or a wall, or into a U-turn.
 3. A space is called usable exactly when I can drive to it from an entrance, and from it to an exit. In a work order, that's while I obey it.
-4. Whichever way I come into a junction, there's a sign for me, and its left and right are mine. It says "no way out" only if there's none.
+4. Whichever way I come into a junction, there's a sign for me, and its left and right are mine. It says "no way out" only if there's none. Otherwise it shows a shortest way, unless `--keep-signs` is given.
 5. Every ramp that doesn't match, or may be closed, is listed, and no sign sends me onto a ramp that's listed. Any other ramp isn't listed, and is open unless it's barred.
 6. Wherever I could drive into a part of the garage that has no way out, the report says so. Every trap that it lists is real.
-7. Closing a lane with a barrier never turns a space round to face another lane.
-8. A drawing gets exit code 0 only if its whole report was written, and lists no problem. A work order gets 0 only if all of it was written, and it has no entrance to shut.
-9. Putting more barriers on lanes never opens a ramp that was closed, or was listed as "may be closed".
-10. A closure only takes away: with `--usual`, I'm never sent onto a closed square, or a way that the usual drawing forbids.
-11. With the usual signs changed just as the work order lists, following them from any usable space, or one whose cars can still leave, gets me out without looping. That holds with `--keep-signs` too.
-12. If I drive in and obey the work order, I'm never trapped, and can reach every space that isn't listed as lost.
-13. `--keep-signs` only takes lines out of "Signs to change". It adds none, and alters nothing else in my work order.
-14. Without `--keep-signs`, no sign is left alone for having a way out: each one shows a shortest way.
-15. If I get a work order, every patch of barriers that I added closes something.
-16. If my space is usable, or its car can still leave, and I obey the work order, I'm never trapped, whichever turns I take.
-17. If a drawing with no barriers gets exit code 0, something leads into every junction and every exit.
+7. Putting barriers on lanes never turns a space round to face another lane, and never opens a ramp that was closed, or was listed as "may be closed".
+8. A drawing gets exit code 0 only if its whole report was written, and lists no problem. If it has no barriers, something then leads into every junction and every exit. A work order gets 0 only if all of it was written, and it has no entrance to shut.
+9. A closure only takes away: with `--usual`, I'm never sent onto a closed square, or a way that the usual drawing forbids.
+10. If I obey the work order, I'm never trapped, whichever turns I take after driving in, or after leaving a space that's usable or whose car can still leave. If I drive in, I can reach every space that isn't listed as lost.
+11. `--keep-signs` only takes lines out of "Signs to change". It adds none, and alters nothing else in my work order.
+12. If I get a work order, every patch of barriers that I added closes something.
 
 ## Other rules
 
-The owner has settled these:
-
-- There are no two-way lanes or ramps, and no U-turns, whether at a junction or by pulling into a space. `X` is the only symbol for a barrier, and has no direction.
-- Junctions that touch, with no lane straight through them, can be crossed either way. Two turns at junctions that touch aren't a U-turn.
-- A `+` leads to any exit that it touches, even one with an arrow of its own.
-- A space that touches several lanes follows its row, or is unclear.
-- Without `--usual`, `X` is always a closed piece of lane, and `#` closes a space.
-- A ramp's end with a barrier beside it and no arrow counts as closed, even if the barrier was meant for another lane or hides a mistake. With `--usual`, that's only so of the usual drawing's own barriers.
-- Without `--usual`, a section that's closed on purpose is listed like any other, with exit code 1.
-- `--keep-signs` still lists a sign that drivers would be brought back to, even in a circle that no space leads into.
-
-The rest:
-
+- Two turns at junctions that touch don't count as a U-turn.
 - Of equally short ways out, a sign prefers straight on, then left, then right. Each square is one move, and so is a whole ramp.
 - A junction gets its signs even if nobody can reach it, since cars may already be parked behind a barrier. Traps are listed only where a driver who came in by an entrance could meet them.
 - A sign that says "no way out" doesn't make the exit code 1 by itself.
 - A ramp needs its own arrow at each end, so a `+` that touches one doesn't lead onto it.
 - A ramp is listed for one reason. An end that may be closed doesn't count as leading out, so "may be closed" is the reason even if the other end's arrow points away too.
 - A space that a lane points straight into can be reached but not left, since leaving would go against the arrow.
-- "Gaps in the drawing" lists a missing entrance or exit, and any lane, junction or loop that nothing leads into, unless it begins beside a barrier, at a ramp's own arrow, or at a junction that touches an end that's listed under "Unmatched ramps". Each is listed once, where it begins, and a loop at its first square on the page. Exits that nothing leads into are in reading order with them.
 - Control characters in a level's name are replaced in the report.
 - The file is UTF-8, with LF or CR LF. Any other line break within a line, a tab or an unknown symbol in a row, a row before the first heading, or two levels with the same name (in any case) stops the run, and only the first such mistake is reported.
 
@@ -59,5 +37,6 @@ With `--usual`:
 
 With `--keep-signs`:
 
+- A sign that drivers would be brought back to is listed even if no space leads into its circle.
 - Of the signs that would make a circle, the one that's listed is the nearest to an exit, or the last in reading order if they're equally near. If that makes a new circle, the same goes for that one. So no listed sign could be left alone by itself, though another choice might list fewer in all.
 - Without `--usual`, it's refused before any drawing is read.

@@ -98,7 +98,7 @@ Begin each level with a line such as `Level 1` or `Level Roof`. Text after `//` 
 - **Ramps** are one-way. Draw the same letter or digit on two levels, with an arrow pointing into one end and an arrow pointing away from the other, as in `>a` and `a>`. To close one, put a barrier on either arrow. Letters such as `é` and `λ` will do if you run out.
 - **Ramps that may be closed.** Take an end that has a barrier beside it, no arrow pointing into it, and just one arrow pointing away. If the square to that arrow's left or right is an arrow pointing into it, or a barrier, it may be another lane's bend, with the ramp's own arrow under the barrier beside the end. So nobody is sent onto the ramp, and it's listed as "may be closed", unless it's listed for not having two ends on different levels, or for an unclear end. This can list a ramp that's really open. If it does, draw that end a square further from the other lane or the barriers. It never applies to an end with no barrier beside it, so closing one of two ramps that lie side by side leaves the other open.
 - **Spaces.** A `P` opens onto the lane that it touches. If it touches several, as at the end of a row, it opens the same way as a space next to it whose side is plain. If that doesn't settle it, the space is listed as unclear, and you can draw `N`, `E`, `S` or `W` in its place.
-- **Gaps.** A junction that nothing leads into is listed under "Gaps in the drawing", and so is an exit that no arrow points into and no junction touches. Either is only excused by touching a barrier, or an end that's listed under "Unmatched ramps".
+- **Gaps.** "Gaps in the drawing" says if the garage has no entrance or no exit. It then lists, in reading order, each lane, loop, junction and exit that nothing leads into. A stretch of road is listed once, where it begins, and a loop at its first square on the page. A lane or a loop is excused if it begins with an arrow that points away from a ramp's end, or that has a barrier behind it or to one side. A junction or an exit is excused if it touches a barrier, or an end that's listed under "Unmatched ramps".
 
 ## A work order for a closure
 
@@ -190,6 +190,12 @@ With one drawing, the checker has to guess what's under each barrier. The same g
 - A `#` on a lane rubs the lane out. Its spaces may turn to another lane that they touch and be called usable, a one-way row of junctions may become two-way, and another lane's bend may be taken for a closed ramp's arrow. Signs can then point the wrong way, with no problem listed.
 
 **A section that's closed on purpose is still listed,** since the drawing can't say what was meant. Its spaces are listed like any others that can't be used, and the exit code is 1.
+
+## Limits
+
+- **Without `--usual`, a `#` on a space can make the end space of its row unclear.** An end space that touches two lanes follows the space next to it, so it has nothing to follow once that one is closed. Draw it as `N`, `E`, `S` or `W`, or use `--usual`.
+- **A `+` leads into any exit that it touches, even from the side,** and even if the exit has an arrow of its own. If drivers can't go that way, leave a square between the two.
+- **A loop through ramps that nobody can drive onto isn't listed as a gap,** though its spaces are listed as unusable. If it has no spaces, the drawing can get exit code 0.
 
 ## What's proved, and what's tested
 
