@@ -1,21 +1,12 @@
 // Examples of what the command says with --usual and --keep-signs.
 import server/scenarios { CommandResult, run_command }
 import ./main { run_closure, with_tool }
-import ./main_orders { ring }
+import ./main_orders { marked, ring }
 
 // Signs that are left alone
 
 test "--keep-signs leaves out a junction whose sign only leads a longer way" with scenarios {
-  drawn = """
-    Level G
-    ...PPPPP
-    I>+>>>>>v
-    ..vPPPPPv
-    ..vPPPPPv
-    ..+>>>>>v
-    ..X.....v
-    O<<<<<<<<
-    """
+  drawn = marked(ring, [(7, 3, "X")])
   expect run_closure(ring, drawn, "--keep-signs") == CommandResult {
     stdout: """
       Usable spaces: 15 of 15.
@@ -29,7 +20,7 @@ test "--keep-signs leaves out a junction whose sign only leads a longer way" wit
 }
 
 test "--keep-signs leaves alone several signs in a row, and one for a space" with scenarios {
-  drawn = """
+  usual = """
     Level G
     ..P.PPP
     I>+>>>>>v
@@ -37,10 +28,11 @@ test "--keep-signs leaves alone several signs in a row, and one for a space" wit
     I>+>>>>>v
     ..v.....v
     ..+>>>>>v
-    ..X.....v
+    ..v.....v
     O<<<<<<<<
     """
-  expect run_closure(drawn.replace("X", "v"), drawn, "--keep-signs") == CommandResult {
+  drawn = marked(usual, [(8, 3, "X")])
+  expect run_closure(usual, drawn, "--keep-signs") == CommandResult {
     stdout: """
       Usable spaces: 4 of 4.
 
@@ -53,7 +45,7 @@ test "--keep-signs leaves alone several signs in a row, and one for a space" wit
 }
 
 test "--keep-signs leaves a sign alone whose way is by another level" with scenarios {
-  drawn = """
+  usual = """
     Level G
     .PP.PPPP
     I>>+>>>>>>>>O
@@ -61,11 +53,12 @@ test "--keep-signs leaves a sign alone whose way is by another level" with scena
     ...a
     Level 1
     .PP
-    a>>+XO
+    a>>+>O
     ...v.PPPPPPPP
     ...>>>>>>>>>>>>>>O
     """
-  expect run_closure(drawn.replace("X", ">"), drawn, "--keep-signs") == CommandResult {
+  drawn = marked(usual, [(8, 5, "X")])
+  expect run_closure(usual, drawn, "--keep-signs") == CommandResult {
     stdout: """
       Usable spaces: 16 of 16.
 
@@ -78,10 +71,10 @@ test "--keep-signs leaves a sign alone whose way is by another level" with scena
 }
 
 test "--keep-signs leaves a sign alone whose way is to another exit" with scenarios {
-  drawn = """
+  usual = """
     Level G
     .PP.S
-    I>>>+>+XO
+    I>>>+>+>O
     ....v.v
     ....v.v
     ....v.v
@@ -90,7 +83,8 @@ test "--keep-signs leaves a sign alone whose way is to another exit" with scenar
     ......v
     ......O
     """
-  expect run_closure(drawn.replace("X", ">"), drawn, "--keep-signs") == CommandResult {
+  drawn = marked(usual, [(3, 8, "X")])
+  expect run_closure(usual, drawn, "--keep-signs") == CommandResult {
     stdout: """
       Usable spaces: 3 of 3.
 
@@ -105,16 +99,7 @@ test "--keep-signs leaves a sign alone whose way is to another exit" with scenar
 // Signs that are still listed
 
 test "--keep-signs still lists a sign that points down a lane with no way out" with scenarios {
-  drawn = """
-    Level G
-    ...PPPPP
-    I>+>>>>>v
-    ..vPPPPPv
-    ..XPPPPPv
-    ..+>>>>>v
-    ..v.....v
-    O<<<<<<<<
-    """
+  drawn = marked(ring, [(5, 3, "X")])
   expect run_closure(ring, drawn, "--keep-signs") == CommandResult {
     stdout: """
       Usable spaces: 10 of 15.
@@ -135,45 +120,56 @@ test "--keep-signs still lists a sign that points down a lane with no way out" w
 
 test "--keep-signs still lists \"no way out\", and an entrance to shut still gives 1"
     with scenarios {
-  drawn = """
+  usual = """
     Level G
     ...PPPPP
     I>+>>>>>v
     ..v.....v
     ..+>>>>>v
-    ..X.....v
+    ..v.....v
     O<<<<<<<<
     Level 1
     .PP
-    I>+>>X
+    I>+>>O
     """
-  expect run_closure(drawn.replace(">X", ">O").replace("X", "v"), drawn, "--keep-signs")
-    == CommandResult {
-      exit_code: 1,
-      stdout: """
-        Usable spaces: 5 of 7.
+  drawn = marked(usual, [(6, 3, "X"), (10, 6, "X")])
+  expect run_closure(usual, drawn, "--keep-signs") == CommandResult {
+    exit_code: 1,
+    stdout: """
+      Usable spaces: 5 of 7.
 
-        Entrances to shut
-          Level 1, line 10, column 1
+      Entrances to shut
+        Level 1, line 10, column 1
 
-        Signs to change
-          Level G, line 5, column 3
-            from the north: turn left (usually straight on)
-          Level 1, line 10, column 3
-            from the west: no way out (usually straight on)
-            from the space to the north: no way out (usually turn left)
+      Signs to change
+        Level G, line 5, column 3
+          from the north: turn left (usually straight on)
+        Level 1, line 10, column 3
+          from the west: no way out (usually straight on)
+          from the space to the north: no way out (usually turn left)
 
-        Spaces lost
-          Level 1, line 9, columns 2-3: cars can't leave
+      Spaces lost
+        Level 1, line 9, columns 2-3: cars can't leave
 
-        """,
-    }
+      """,
+  }
 }
 
 test "--keep-signs still lists a sign that drivers would be brought back to, as in README.md"
     with scenarios {
-  drawn = "Level G\n.PP\nI>>+>+XO\n..^v.v\n..^v.v\n..^v.v\n..^v.v\n..^O.v\n..^<<<\n"
-  expect run_closure(drawn.replace("X", ">"), drawn, "--keep-signs") == CommandResult {
+  usual = """
+    Level G
+    .PP
+    I>>+>+>O
+    ..^v.v
+    ..^v.v
+    ..^v.v
+    ..^v.v
+    ..^O.v
+    ..^<<<
+    """
+  drawn = marked(usual, [(3, 7, "X")])
+  expect run_closure(usual, drawn, "--keep-signs") == CommandResult {
     stdout: """
       Usable spaces: 2 of 2.
 

@@ -15,8 +15,17 @@ pub const ring = """
 
 const ring_with_pillars = ring.replace("PPPPP", "PP#PP")
 
-const ring_with_stray_barrier =
-  "Level G\n...PPPP#\nI>+>>>>>v\n..vPXXXPv\n..vPPPPPv\n..+>>>>>v\n..v.X...v\nO<<<<<<<<\n"
+// Each mark is a line, a column, and the symbols to draw from there eastwards.
+pub fn marked(usual: Str, marks: [(Int, Int, Str)]) -> Text {
+  var lines = usual.lines().map(line => "{line}")
+  for (line, column, symbols) in marks {
+    row = lines[line - 1]
+    rest = row.slice(column - 1 + symbols.size, row.size) else ""
+    lines[line - 1] = "{row[..column - 1]}{symbols}{rest}"
+  }
+
+  lines.join("\n")
+}
 
 // What a drawing closes
 
@@ -26,7 +35,8 @@ test "with nothing closed, a work order is just its count" with scenarios {
 }
 
 test "X or # closes a space" with scenarios {
-  expect run_closure(ring, ring_with_stray_barrier.replace(".X.", "...")) == CommandResult {
+  drawn = marked(ring, [(2, 8, "#"), (4, 5, "XXX")])
+  expect run_closure(ring, drawn) == CommandResult {
     stdout: """
       Usable spaces: 11 of 15.
 
@@ -39,8 +49,21 @@ test "X or # closes a space" with scenarios {
 }
 
 test "X closes a ramp by its end, and no ramp that it's only beside" with scenarios {
-  usual = "Level G\n.PP\nI>>+>a\n...v\n...+>b\n...O\nLevel 1\n.PP\na>>>O\nLevel 2\n.PPP\nb>>>O\n"
-  drawn = "Level G\n.PP\nI>>+>a\n...v\n...+>b\n...O\nLevel 1\n.PP\nX>>>O\nLevel 2\nXXPP\nb>>>O\n"
+  usual = """
+    Level G
+    .PP
+    I>>+>a
+    ...v
+    ...+>b
+    ...O
+    Level 1
+    .PP
+    a>>>O
+    Level 2
+    .PPP
+    b>>>O
+    """
+  drawn = marked(usual, [(9, 1, "X"), (11, 1, "XX")])
   expect run_closure(usual, drawn) == CommandResult {
     stdout: """
       Usable spaces: 4 of 7.
@@ -57,7 +80,7 @@ test "X closes a ramp by its end, and no ramp that it's only beside" with scenar
 }
 
 test "a patch that closes something may cover walls too" with scenarios {
-  drawn = "Level G\nXXXXP#P#\nI>+>>>>>v\n..vPXXXPv\n..vPP#PPv\n..+>>>>>v\n..v.....v\nO<<<<<<<<\n"
+  drawn = marked(ring_with_pillars, [(2, 1, "XXXX"), (2, 8, "#"), (4, 5, "XXX")])
   expect run_closure(ring_with_pillars, drawn) == CommandResult {
     stdout: """
       Usable spaces: 8 of 12.
@@ -75,8 +98,17 @@ test "a patch that closes something may cover walls too" with scenarios {
 // The order's sections
 
 test "an entrance to shut gives 1" with scenarios {
-  usual = "Level G\n.PP\nI>>++>O\n....v\n....O\nLevel 1\n.PP\nI>+>>O\n"
-  drawn = "Level G\n.PP\nI>>++XO\n....v\n....O\nLevel 1\n.PP\nI>+>>X\n"
+  usual = """
+    Level G
+    .PP
+    I>>++>O
+    ....v
+    ....O
+    Level 1
+    .PP
+    I>+>>O
+    """
+  drawn = marked(usual, [(3, 6, "X"), (8, 6, "X")])
   expect run_closure(usual, drawn) == CommandResult {
     exit_code: 1,
     stdout: """
@@ -100,7 +132,7 @@ test "an entrance to shut gives 1" with scenarios {
 }
 
 test "a closed aisle gets a no entry sign, and loses its spaces" with scenarios {
-  drawn = "Level G\n...PPPPP\nI>+>>X>>v\n..vPPPPPv\n..vPPPPPv\n..+>>>>>v\n..v.....v\nO<<<<<<<<\n"
+  drawn = marked(ring, [(3, 6, "X")])
   expect run_closure(ring, drawn) == CommandResult {
     stdout: """
       Usable spaces: 5 of 15.
@@ -119,8 +151,15 @@ test "a closed aisle gets a no entry sign, and loses its spaces" with scenarios 
 }
 
 test "drivers whose cars can still leave get a no entry sign too" with scenarios {
-  usual = "Level 1\n..PP\nI>>>+>O\n....v\n....v\n....O\n"
-  drawn = "Level 1\n..PP\nX>>>+>O\n....v\n....X\n....O\n"
+  usual = """
+    Level 1
+    ..PP
+    I>>>+>O
+    ....v
+    ....v
+    ....O
+    """
+  drawn = marked(usual, [(3, 1, "X"), (5, 5, "X")])
   expect run_closure(usual, drawn) == CommandResult {
     stdout: """
       Usable spaces: 0 of 2.
@@ -136,18 +175,7 @@ test "drivers whose cars can still leave get a no entry sign too" with scenarios
 }
 
 test "a work order gives the main drawing's lines, and only the signs that change" with scenarios {
-  drawn = """
-    // Drain repairs
-
-    Level G
-       PPPPP
-    I>+>>>>>v
-      vPPPPPv
-      vPPPPPv
-      +>>>>>v
-      X     v
-    O<<<<<<<<
-    """
+  drawn = "// Drain repairs\n\n" + marked(ring, [(7, 3, "X")]).replace(".", " ")
   expect run_closure(ring, drawn) == CommandResult {
     stdout: """
       Usable spaces: 15 of 15.
@@ -163,8 +191,13 @@ test "a work order gives the main drawing's lines, and only the signs that chang
 }
 
 test "a space is lost if the only way to it has a no entry sign" with scenarios {
-  usual = "Level G\n.IS\n.++>O\n.O\n"
-  drawn = "Level G\n.IS\n.++XO\n.O\n"
+  usual = """
+    Level G
+    .IS
+    .++>O
+    .O
+    """
+  drawn = marked(usual, [(3, 4, "X")])
   expect run_closure(usual, drawn) == CommandResult {
     stdout: """
       Usable spaces: 0 of 1.
@@ -202,17 +235,7 @@ test "a space in a missing row is named by its own level, as the main drawing sp
 // Drawings that get no order
 
 test "any other difference gives 2, and the first one's place" with scenarios {
-  drawn = """
-    // Drain repairs
-    Level G
-    ...PPPPP
-    I>+>#>>>v
-    ..vPPPPPv
-    ..vPPPPPv
-    ..+#>>>>v
-    ..v.....v
-    O<<<<<<<<
-    """
+  drawn = "// Drain repairs\n" + marked(ring, [(3, 5, "#"), (6, 4, "#")])
   expect run_closure(ring, drawn) == CommandResult {
     exit_code: 2,
     stderr: "garage: Level G, line 4, column 5: this differs from the usual drawing. "
@@ -228,35 +251,40 @@ fn closes_nothing(label: Str) -> CommandResult {
 }
 
 test "an X that misses its square gives 2, and no work order" with scenarios {
-  usual = "Level 1\n.PP\nI>>+>O\n...v\n...v\n...O\n"
-  drawn = "Level 1\n.PP\nI>>+>OX\n...v\n...v\n...O\n"
+  usual = """
+    Level 1
+    .PP
+    I>>+>O
+    ...v
+    ...v
+    ...O
+    """
+  drawn = marked(usual, [(3, 7, "X")])
   expect run_closure(usual, drawn) == closes_nothing("Level 1, line 3, column 7")
 }
 
 test "a stray X is refused even if others close something" with scenarios {
-  expect run_closure(ring, ring_with_stray_barrier) == closes_nothing("Level G, line 7, column 5")
+  drawn = marked(ring, [(2, 8, "#"), (4, 5, "XXX"), (7, 5, "X")])
+  expect run_closure(ring, drawn) == closes_nothing("Level G, line 7, column 5")
 }
 
 test "a patch on walls is refused at its first X, though it meets another at a corner"
     with scenarios {
-  drawn = """
-    // Painting
-    Level G
-    ...PP#PP
-    I>+>>>>>v
-    ..vPP#PPv
-    ..vPP#PPv
-    ..+>X>>>v
-    ..v..XX.v
-    O<<<<<<<<
-    """
+  drawn = "// Painting\n" + marked(ring_with_pillars, [(6, 5, "X"), (7, 6, "XX")])
   expect run_closure(ring_with_pillars, drawn) == closes_nothing("Level G, line 8, column 6")
 }
 
 test "a usual drawing that has problems gets its ordinary report, though barriers hide them"
     with scenarios {
-  usual = "Level 1\nI>+>a\n..O\nLevel 2\nI>+>a\n..O\n"
-  drawn = "Level 1\nI>+Xa\n..O\nLevel 2\nI>+Xa\n..O\n"
+  usual = """
+    Level 1
+    I>+>a
+    ..O
+    Level 2
+    I>+>a
+    ..O
+    """
+  drawn = marked(usual, [(2, 4, "X"), (5, 4, "X")])
   expect run_closure(usual, drawn) == CommandResult {
     exit_code: 1,
     stdout: """

@@ -1,11 +1,17 @@
 import ./closure
 import ./helpers { car_at, garage_of }
 
-fn order_for(usual_rows: [Str], rows: [Str]) -> WorkOrder {
+// Returns the garage with the squares that `rows` closes, and the usual drawing's survey.
+fn closure_of(usual_rows: [Str], rows: [Str]) -> (Garage, Survey) {
   usual = garage_of(usual_rows)
   found = survey.of(usual)
   expect found.is_all_clear()
-  of(usual.with_closed(closure.closed_squares(usual.plan, garage_of(rows).plan)), found)
+  (usual.with_closed(closure.closed_squares(usual.plan, garage_of(rows).plan)), found)
+}
+
+fn order_for(usual_rows: [Str], rows: [Str]) -> WorkOrder {
+  (garage, usual) = closure_of(usual_rows, rows)
+  of(garage, usual)
 }
 
 fn no_entry(line: Size, column: Size, toward: Direction) -> NoEntry {
@@ -61,10 +67,9 @@ test "only the signs that differ are listed, and none for coming from a closed s
 
 // Returns the cars whose signs are listed in the whole order, and those that `keep_signs` leaves.
 fn changes_for(usual_rows: [Str], rows: [Str]) -> (List<Car>, List<Car>) {
-  usual = garage_of(usual_rows)
-  garage = usual.with_closed(closure.closed_squares(usual.plan, garage_of(rows).plan))
-  order = order_for(usual_rows, rows)
-  (order.sign_changes.keys(), keep_signs(garage, survey.of(usual), order).sign_changes.keys())
+  (garage, usual) = closure_of(usual_rows, rows)
+  order = of(garage, usual)
+  (order.sign_changes.keys(), keep_signs(garage, usual, order).sign_changes.keys())
 }
 
 // Here X is drawn over the arrow before an exit.
