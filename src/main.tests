@@ -31,6 +31,24 @@ test "reads a file, or standard input" with scenarios {
   })
 }
 
+test "a drawing may have a byte order mark, and CR LF" with scenarios {
+  input = "\u{feff}Level 1\r\n..O...O\r\nI>+.I>+O\r\n..O...O\r\n"
+  with_tool(() => {
+    expect run_command("", input: input) == CommandResult {
+      stdout: """
+        1 level, 0 spaces, 0 usable.
+
+        Exit signs
+          Level 1, line 3, column 3
+            from the west: turn left
+          Level 1, line 3, column 7
+            from the west: straight on
+
+        """,
+    }
+  })
+}
+
 test "input that can't be read gives no report, and exits with 2" with scenarios {
   with_tool(() => {
     expect run_command("x")
@@ -38,6 +56,17 @@ test "input that can't be read gives no report, and exits with 2" with scenarios
     expect run_command("", input: "Level 1\nI>?")
       == CommandResult { exit_code: 2, stderr: "garage: line 2, column 3: unknown symbol '?'\n" }
     expect run_command("--colour").exit_code == 2
+  })
+}
+
+test "a tab is refused at its place, and standard input is named only with --usual" with scenarios {
+  (arguments, name) = each(("", ""), ("--usual usual.txt", "standard input: "))
+  with_tool(() => {
+    scenarios.write_file("usual.txt", "Level 1\nI>>O\n")
+    expect run_command(arguments, input: "Level 1\nI>\tO\n") == CommandResult {
+      exit_code: 2,
+      stderr: "garage: {name}line 2, column 3: use blanks in place of a tab\n",
+    }
   })
 }
 

@@ -219,8 +219,23 @@ test "a space is lost if the only way to it has a no entry sign" with scenarios 
 
 test "a space in a missing row is named by its own level, as the main drawing spells it"
     with scenarios {
-  usual = "Level g\nI>>O\n.PP\nLevel 1\n.PP\nI>>O"
-  expect run_closure(usual, "Level G\nI>>O\nLevel 1\n.P\nI>>O") == CommandResult {
+  ending = each("", "\n")
+  usual = """
+    Level g
+    I>>O
+    .PP
+    Level 1
+    .PP
+    I>>O{ending}
+    """
+  drawn = """
+    Level G
+    I>>O
+    Level 1
+    .P
+    I>>O{ending}
+    """
+  expect run_closure(usual, drawn) == CommandResult {
     stdout: """
       Usable spaces: 1 of 4.
 

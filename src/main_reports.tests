@@ -73,6 +73,55 @@ test "such exits are in reading order with the lanes, and a loose lane's exit is
   })
 }
 
+test "a missing entrance comes first, and then loops, exits and junctions in reading order"
+    with scenarios {
+  input = """
+    Level 1
+    v<..O
+    >^
+    +>O
+    """
+  with_tool(() => {
+    expect run_command("", input: input) == CommandResult {
+      exit_code: 1,
+      stdout: """
+        1 level, 0 spaces, 0 usable.
+
+        Gaps in the drawing
+          There's no entrance (I).
+          Level 1, line 2, column 1: nothing leads into this lane. Is a + missing?
+          Level 1, line 2, column 5: nothing leads into this exit. Is a + missing?
+          Level 1, line 4, column 1: nothing leads into this junction. Is the + out of its lane?
+
+        """,
+    }
+  })
+}
+
+test "a loop through ramps that nobody can drive onto isn't a gap" with scenarios {
+  input = """
+    Level 1
+    I>O
+
+    a>+>b
+    ..O
+    Level 2
+    b>a
+    """
+  with_tool(() => {
+    expect run_command("", input: input) == CommandResult {
+      stdout: """
+        2 levels, 0 spaces, 0 usable.
+
+        Exit signs
+          Level 1, line 4, column 3
+            from the west: turn right
+
+        """,
+    }
+  })
+}
+
 // Ramps
 
 test "an unmatched ramp is listed at each of its ends, and exits with 1" with scenarios {
@@ -91,6 +140,37 @@ test "an unmatched ramp is listed at each of its ends, and exits with 1" with sc
           Level 1, line 2, column 4: dead end at ramp a, which is closed or unmatched
           Level 2, line 4, column 1: this entrance leads to no exit
           Level 2, line 4, column 2: dead end at ramp a, which is closed or unmatched
+
+        """,
+    }
+  })
+}
+
+test "unmatched ramps are listed one after another, each with its reason" with scenarios {
+  input = """
+    Level 1
+    I>O
+    a..b..b..c
+    d>O........
+    Level 2
+    c..c
+    d>O
+    """
+  with_tool(() => {
+    expect run_command("", input: input) == CommandResult {
+      exit_code: 1,
+      stdout: """
+        2 levels, 0 spaces, 0 usable.
+
+        Unmatched ramps
+          Level 1, line 3, column 1: ramp a has no other end
+          Level 1, line 3, column 4: ramp b has both ends on one level
+          Level 1, line 3, column 7: ramp b has both ends on one level
+          Level 1, line 3, column 10: ramp c has more than two ends
+          Level 2, line 6, column 1: ramp c has more than two ends
+          Level 2, line 6, column 4: ramp c has more than two ends
+          Level 1, line 4, column 1: ramp d has arrows pointing away from both ends
+          Level 2, line 7, column 1: ramp d has arrows pointing away from both ends
 
         """,
     }
@@ -283,6 +363,41 @@ test "--spaces says which side of each space is open" with scenarios {
         Level 1, line 4, column 2: open to the north; usable
 
       """)
+  })
+}
+
+test "--spaces adds its list after the problems, and joins a P and an S in one run" with scenarios {
+  input = """
+    Level 1
+    .PP.P
+    I>>O
+    .PS
+    I>>O
+    I><
+    """
+  with_tool(() => {
+    expect run_command("--spaces", input: input) == CommandResult {
+      exit_code: 1,
+      stdout: """
+        1 level, 5 spaces, 4 usable.
+
+        Gaps in the drawing
+          Level 1, line 6, column 3: nothing leads into this lane. Is a + missing?
+
+        Traps
+          Level 1, line 6, column 1: this entrance leads to no exit
+          Level 1, line 6, column 2: dead end at an oncoming arrow
+
+        Spaces that can't be used
+          Level 1, line 2, column 5: not open to any lane
+
+        All spaces
+          Level 1, line 2, columns 2-3: open to the south; usable
+          Level 1, line 2, column 5: not open to any lane
+          Level 1, line 4, columns 2-3: open to the south; usable
+
+        """,
+    }
   })
 }
 
