@@ -165,6 +165,10 @@ pub fn Page.loose_exits(self) -> List<Spot> {
   )
 }
 
+pub fn entering(page: Page) -> List<Driver> {
+  page.spots_of("I").map(spot => Driver { spot, facing: steps[0] })
+}
+
 // Returns all the drivers that these can become, with the fewest moves that it takes.
 pub fn Page.explore(self, starts: [Driver]) -> Map<Driver, Int> {
   var moves = Map<Driver, Int>(), wave = copy starts, count = 0

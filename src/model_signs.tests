@@ -1,0 +1,79 @@
+// How the model words a sign and its label, and how its driver follows signs. Like the rest of the
+// model, this shares no code with the program.
+import ./model { Driver, Page, Spot, after, back, compass, to_left }
+
+pub fn label_on(page: Page, spot: Spot) -> Text {
+  heading =
+    page.lines[..spot.0].last_where(line => line.starts_with("Level")) else panic("no level")
+  "{heading}, line {spot.0}, column {spot.1}"
+}
+
+pub fn comes_from(page: Page, driver: Driver) -> Text {
+  behind = back(driver.facing)
+  side = compass.first_where(point => point.1 == behind)?.0 else panic("not a step")
+  is_space = "PNESW".bytes.has(page.at(after(driver.spot, behind)))
+  if is_space { "from the space to the {side}" } else { "from the {side}" }
+}
+
+// Of equally short ways out, this takes straight on, then left, then right.
+pub fn best_sign(page: Page, driver: Driver) -> Str {
+  left = to_left(driver.facing)
+  fewest = page.moves_to_exit(driver) else return "no way out"
+  for (words, step) in [("straight on", driver.facing), ("turn left", left)] {
+    if page.go(driver, step) is some(next) and page.moves_to_exit(next) == fewest - 1 {
+      return words
+    }
+  }
+
+  "turn right"
+}
+
+pub fn go_by_sign(page: Page, driver: Driver, words: Str) -> Driver? {
+  page.go(driver, match words {
+    "straight on" => driver.facing
+    "turn left" => to_left(driver.facing)
+    "turn right" => back(to_left(driver.facing))
+    else => return none
+  })
+}
+
+// Returns the number of moves to an exit, or none if a sign says that there's no way out.
+pub fn follow_signs(page: Page, signs: Map<Driver, Text>, start: Driver) -> Int? {
+  var driver = start, seen = Set<Driver>()
+  while page.at(driver.spot) != 'O' {
+    expect seen.add(driver)
+    step = match if page.at(driver.spot) == '+' { signs[driver][..] } else { "straight on" } {
+      "straight on" => driver.facing
+      "turn left" => to_left(driver.facing)
+      "turn right" => back(to_left(driver.facing))
+      else => return none
+    }
+
+    driver = page.go(driver, step) else panic("the signs led to a move that isn't permitted")
+  }
+
+  seen.size
+}
+
+pub fn goes_in_circles(page: Page, signs: Map<Driver, Text>, start: Driver) -> Bool {
+  var driver = start, seen = Set<Driver>()
+  while seen.add(driver) {
+    words = if page.at(driver.spot) == '+' { signs[driver][..] } else { "straight on" }
+    driver = go_by_sign(page, driver, words) else return false
+  }
+
+  true
+}
+
+// Returns all the drivers that these can become without passing a no entry sign.
+pub fn obeying(page: Page, no_entries: [(Spot, Text)], starts: [Driver]) -> List<Driver> {
+  var seen = Set.of(starts), waiting = copy starts
+  while waiting.pop() is some(driver) {
+    for (name, step) in compass {
+      if no_entries.has((driver.spot, "no entry going {name}")) { continue }
+      if page.go(driver, step) is some(next) and seen.add(next) { waiting.push(next) }
+    }
+  }
+
+  seen.keys()
+}

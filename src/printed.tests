@@ -1,0 +1,71 @@
+// Gets the text that the program prints for one of the model's pages, and reads that text back.
+import ./closure
+import ./drawing { Drawing }
+import ./model { Driver, Page, Spot, Step, back, compass }
+import ./report { list_spaces, write, write_order }
+import ./roads { Garage }
+import ./survey
+import ./work_order
+
+pub fn report_on(page: Page) -> Text {
+  garage = Garage(drawing.parse(page.lines.join("\n")))
+  found = survey.of(garage)
+  write(garage.plan, found) + list_spaces(garage.plan, found)
+}
+
+pub fn order_on(usual: Page, drawn: Page, keeps_signs: Bool = false) -> Text {
+  garage = Garage(drawing.parse(usual.lines.join("\n")))
+  plan = drawing.parse(drawn.lines.join("\n"))
+  found = survey.of(garage)
+  expect found.is_all_clear()
+  during = garage.with_closed(closure.closed_squares(garage.plan, plan))
+  var order = work_order.of(during, found)
+  if keeps_signs { order = work_order.keep_signs(during, found, order) }
+  write_order(garage.plan, plan, found.spaces.size, order)
+}
+
+pub fn refusal(usual: Drawing, drawn: Page) -> Text? {
+  plan = drawing.parse(drawn.lines.join("\n"))
+  _ = closure.closed_squares(usual, plan) catch mismatch { return mismatch.message(plan) }
+  none
+}
+
+pub fn lines_under(output: Str, title: Str) -> List<Str> {
+  rest = output.cut_text("\n{title}\n").1 else return []
+  rest.cut_text("\n\n").0.lines().map(line => line.trim())
+}
+
+// Reads a label such as "Level 1, line 4, columns 2-5".
+pub fn spots_in(label: Str) -> List<Spot> {
+  words = label.split_in(ascii_set(" ,-")).list()
+  numbers = words[2..].filter_map(word => word.to_int())
+  var spots = List<Spot>()
+  for column in numbers[1]..=numbers[numbers.size - 1] { spots.push((numbers[0], column)) }
+  spots
+}
+
+// Returns what's said under a title about each place.
+pub fn remarks(output: Str, title: Str) -> List<(Spot, Text)> {
+  var found = List<(Spot, Text)>()
+  for line in lines_under(output, title) {
+    (where_it_is, some(remark)) = line.cut_text(": ") else panic("no remark in {line}")
+    for spot in spots_in(where_it_is) { found.push((spot, remark)) }
+  }
+
+  found
+}
+
+pub fn side_named_in(text: Str) -> Step? { compass.first_where(point => text.contains(point.0))?.1 }
+
+pub fn printed_signs(output: Str, title: Str = "Exit signs") -> Map<Driver, Text> {
+  var signs = Map<Driver, Text>(), spot: Spot = (0, 0)
+  for line in lines_under(output, title) {
+    if line.cut_text(": ") is (from, some(words)) {
+      signs[Driver { spot, facing: back(side_named_in(from) else panic("no side")) }] = words
+    } else {
+      spot = spots_in(line)[0]
+    }
+  }
+
+  signs
+}
