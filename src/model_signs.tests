@@ -1,6 +1,6 @@
 // How the model words a sign and its label, and how its driver follows signs. Like the rest of the
 // model, this shares no code with the program.
-import ./model { Driver, Page, Spot, after, back, compass, to_left }
+import ./model { Driver, Page, Spot, Step, after, back, compass, to_left }
 
 pub fn label_on(page: Page, spot: Spot) -> Text {
   heading =
@@ -28,13 +28,23 @@ pub fn best_sign(page: Page, driver: Driver) -> Str {
   "turn right"
 }
 
-pub fn go_by_sign(page: Page, driver: Driver, words: Str) -> Driver? {
-  page.go(driver, match words {
+// Returns none if the sign says that there's no way out.
+fn step_for(driver: Driver, words: Str) -> Step? {
+  match words {
     "straight on" => driver.facing
     "turn left" => to_left(driver.facing)
     "turn right" => back(to_left(driver.facing))
-    else => return none
-  })
+    else => none
+  }
+}
+
+pub fn go_by_sign(page: Page, driver: Driver, words: Str) -> Driver? {
+  page.go(driver, try step_for(driver, words))
+}
+
+// Away from a junction, a driver just follows the arrow.
+fn directions_for(page: Page, signs: Map<Driver, Text>, driver: Driver) -> Str {
+  if page.at(driver.spot) == '+' { signs[driver] } else { "straight on" }
 }
 
 // Returns the number of moves to an exit, or none if a sign says that there's no way out.
@@ -42,13 +52,7 @@ pub fn follow_signs(page: Page, signs: Map<Driver, Text>, start: Driver) -> Int?
   var driver = start, seen = Set<Driver>()
   while page.at(driver.spot) != 'O' {
     expect seen.add(driver)
-    step = match if page.at(driver.spot) == '+' { signs[driver][..] } else { "straight on" } {
-      "straight on" => driver.facing
-      "turn left" => to_left(driver.facing)
-      "turn right" => back(to_left(driver.facing))
-      else => return none
-    }
-
+    step = try step_for(driver, directions_for(page, signs, driver))
     driver = page.go(driver, step) else panic("the signs led to a move that isn't permitted")
   }
 
@@ -58,8 +62,7 @@ pub fn follow_signs(page: Page, signs: Map<Driver, Text>, start: Driver) -> Int?
 pub fn goes_in_circles(page: Page, signs: Map<Driver, Text>, start: Driver) -> Bool {
   var driver = start, seen = Set<Driver>()
   while seen.add(driver) {
-    words = if page.at(driver.spot) == '+' { signs[driver][..] } else { "straight on" }
-    driver = go_by_sign(page, driver, words) else return false
+    driver = go_by_sign(page, driver, directions_for(page, signs, driver)) else return false
   }
 
   true

@@ -7,15 +7,17 @@ import ./roads { Garage }
 import ./survey
 import ./work_order
 
+pub fn plan_of(page: Page) -> Drawing { drawing.parse(page.lines.join("\n")) }
+
 pub fn report_on(page: Page) -> Text {
-  garage = Garage(drawing.parse(page.lines.join("\n")))
+  garage = Garage(plan_of(page))
   found = survey.of(garage)
   write(garage.plan, found) + list_spaces(garage.plan, found)
 }
 
 pub fn order_on(usual: Page, drawn: Page, keeps_signs: Bool = false) -> Text {
-  garage = Garage(drawing.parse(usual.lines.join("\n")))
-  plan = drawing.parse(drawn.lines.join("\n"))
+  garage = Garage(plan_of(usual))
+  plan = plan_of(drawn)
   found = survey.of(garage)
   expect found.is_all_clear()
   during = garage.with_closed(closure.closed_squares(garage.plan, plan))
@@ -25,7 +27,7 @@ pub fn order_on(usual: Page, drawn: Page, keeps_signs: Bool = false) -> Text {
 }
 
 pub fn refusal(usual: Drawing, drawn: Page) -> Text? {
-  plan = drawing.parse(drawn.lines.join("\n"))
+  plan = plan_of(drawn)
   _ = closure.closed_squares(usual, plan) catch mismatch { return mismatch.message(plan) }
   none
 }

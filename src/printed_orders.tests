@@ -1,15 +1,14 @@
 // Checks the printed work orders of random closures against the model, and their refusals too.
-import ./drawing
 import ./model { Driver, Page, Spot, after, back, compass, entering }
 import ./model_signs { best_sign, comes_from, follow_signs, label_on, obeying }
-import ./printed { lines_under, order_on, printed_signs, refusal, remarks, report_on }
+import ./printed { lines_under, order_on, plan_of, printed_signs, refusal, remarks, report_on }
 import ./random_garages { draw_over, random_closure, random_marks }
 
 test "barriers drawn anywhere are refused at the first that's in a patch wholly on walls" (
   seed: u64,
 ) {
   (usual, marked) = random_marks(seed) else return
-  plan = drawing.parse(usual.lines.join("\n"))
+  plan = plan_of(usual)
   var drawn = copy marked
   for stray in usual.stray_barriers(marked) {
     expect refusal(plan, drawn) is some(message)

@@ -2,7 +2,9 @@
 import ./drawing
 import ./model { Driver, Page, Spot, after, back, compass, entering, steps }
 import ./model_signs { best_sign, comes_from, follow_signs, label_on }
-import ./printed { lines_under, printed_signs, remarks, report_on, side_named_in, spots_in }
+import ./printed {
+  lines_under, plan_of, printed_signs, remarks, report_on, side_named_in, spots_in,
+}
 import ./ramps
 import ./random_garages { draw_over, random_page, random_ramps }
 import ./roads { Garage }
@@ -193,7 +195,7 @@ test "ramps that are drawn any old way agree with the model, and have every faul
     page = random_ramps(u64(seed))
     check_report(page, report_on(page))
     for end in page.spots_of("ab") { faults.add(page.ramp_fault(end) else "matches") }
-    open_ramps += Garage(drawing.parse(page.lines.join("\n"))).landings.size
+    open_ramps += Garage(plan_of(page)).landings.size
   }
 
   expect faults.size == ramps.Fault.all.size + 1 and open_ramps > 5
@@ -207,7 +209,7 @@ test "the random garages have enough going on in them" {
     usable += report.count("; usable")
     turns += report.count(": turn ")
     wrong_turns += report.count("no way out after")
-    ramp_trips += Garage(drawing.parse(page.lines.join("\n"))).landings.size
+    ramp_trips += Garage(plan_of(page)).landings.size
   }
 
   expect usable > 500 and ramp_trips > 30 and turns > 500 and wrong_turns > 100
