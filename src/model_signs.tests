@@ -1,17 +1,17 @@
 // How the model words a sign and its label, and how its driver follows signs. Like the rest of the
 // model, this shares no code with the program.
-import ./model { Driver, Page, Spot, Step, after, back, compass, to_left }
+import ./model { Driver, Page, Place, Step, after, back, compass, to_left }
 
-pub fn label_on(page: Page, spot: Spot) -> Text {
+pub fn label_on(page: Page, place: Place) -> Text {
   heading =
-    page.lines[..spot.0].last_where(line => line.starts_with("Level")) else panic("no level")
-  "{heading}, line {spot.0}, column {spot.1}"
+    page.lines[..place.0].last_where(line => line.starts_with("Level")) else panic("no level")
+  "{heading}, line {place.0}, column {place.1}"
 }
 
 pub fn comes_from(page: Page, driver: Driver) -> Text {
   behind = back(driver.facing)
   side = compass.first_where(point => point.1 == behind)?.0 else panic("not a step")
-  is_space = "PNESW".bytes.has(page.at(after(driver.spot, behind)))
+  is_space = "PNESW".bytes.has(page.at(after(driver.place, behind)))
   if is_space { "from the space to the {side}" } else { "from the {side}" }
 }
 
@@ -44,13 +44,13 @@ pub fn go_by_sign(page: Page, driver: Driver, words: Str) -> Driver? {
 
 // Away from a junction, a driver just follows the arrow.
 fn directions_for(page: Page, signs: Map<Driver, Text>, driver: Driver) -> Str {
-  if page.at(driver.spot) == '+' { signs[driver] } else { "straight on" }
+  if page.at(driver.place) == '+' { signs[driver] } else { "straight on" }
 }
 
 // Returns the number of moves to an exit, or none if a sign says that there's no way out.
 pub fn follow_signs(page: Page, signs: Map<Driver, Text>, start: Driver) -> Int? {
   var driver = start, seen = Set<Driver>()
-  while page.at(driver.spot) != 'O' {
+  while page.at(driver.place) != 'O' {
     expect seen.add(driver)
     step = try step_for(driver, directions_for(page, signs, driver))
     driver = page.go(driver, step) else panic("the signs led to a move that isn't permitted")
@@ -69,11 +69,11 @@ pub fn goes_in_circles(page: Page, signs: Map<Driver, Text>, start: Driver) -> B
 }
 
 // Returns all the drivers that these can become without passing a no entry sign.
-pub fn obeying(page: Page, no_entries: [(Spot, Text)], starts: [Driver]) -> List<Driver> {
+pub fn obeying(page: Page, no_entries: [(Place, Text)], starts: [Driver]) -> List<Driver> {
   var seen = Set.of(starts), waiting = copy starts
   while waiting.pop() is some(driver) {
     for (name, step) in compass {
-      if no_entries.has((driver.spot, "no entry going {name}")) { continue }
+      if no_entries.has((driver.place, "no entry going {name}")) { continue }
       if page.go(driver, step) is some(next) and seen.add(next) { waiting.push(next) }
     }
   }

@@ -1,7 +1,7 @@
 // Gets the text that the program prints for one of the model's pages, and reads that text back.
 import ./closure
 import ./drawing { Drawing }
-import ./model { Driver, Page, Spot, Step, back, compass }
+import ./model { Driver, Page, Place, Step, back, compass }
 import ./report { list_spaces, write, write_order }
 import ./roads { Garage }
 import ./survey
@@ -38,20 +38,22 @@ pub fn lines_under(output: Str, title: Str) -> List<Str> {
 }
 
 // Reads a label such as "Level 1, line 4, columns 2-5".
-pub fn spots_in(label: Str) -> List<Spot> {
+pub fn places_in(label: Str) -> List<Place> {
   words = label.split_in(ascii_set(" ,-")).list()
   numbers = words[2..].filter_map(word => word.to_int())
-  var spots = List<Spot>()
-  for column in numbers[1]..=numbers[numbers.size - 1] { spots.push((numbers[0], column)) }
-  spots
+  var places = List<Place>()
+  for column in numbers[1]..=numbers[numbers.size - 1] { places.push((numbers[0], column)) }
+  places
 }
 
+pub type Remark = (Place, Text)
+
 // Returns what's said under a title about each place.
-pub fn remarks(output: Str, title: Str) -> List<(Spot, Text)> {
-  var found = List<(Spot, Text)>()
+pub fn remarks(output: Str, title: Str) -> List<Remark> {
+  var found = List<Remark>()
   for line in lines_under(output, title) {
     (where_it_is, some(remark)) = line.cut_text(": ") else panic("no remark in {line}")
-    for spot in spots_in(where_it_is) { found.push((spot, remark)) }
+    for place in places_in(where_it_is) { found.push((place, remark)) }
   }
 
   found
@@ -60,12 +62,12 @@ pub fn remarks(output: Str, title: Str) -> List<(Spot, Text)> {
 pub fn side_named_in(text: Str) -> Step? { compass.first_where(point => text.contains(point.0))?.1 }
 
 pub fn printed_signs(output: Str, title: Str = "Exit signs") -> Map<Driver, Text> {
-  var signs = Map<Driver, Text>(), spot: Spot = (0, 0)
+  var signs = Map<Driver, Text>(), place: Place = (0, 0)
   for line in lines_under(output, title) {
     if line.cut_text(": ") is (from, some(words)) {
-      signs[Driver { spot, facing: back(side_named_in(from) else panic("no side")) }] = words
+      signs[Driver { place, facing: back(side_named_in(from) else panic("no side")) }] = words
     } else {
-      spot = spots_in(line)[0]
+      place = places_in(line)[0]
     }
   }
 

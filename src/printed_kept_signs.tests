@@ -19,7 +19,7 @@ fn check_kept_signs(page: Page, drawn: Page) -> (Int, Int) {
   var expected = List<Text>()
   for driver, words in changes {
     if not listed.has(driver) { continue }
-    expected.push_unique(label_on(page, driver.spot))
+    expected.push_unique(label_on(page, driver.place))
     expected.push("{comes_from(page, driver)}: {words}")
   }
 
@@ -49,7 +49,7 @@ fn check_kept_signs(page: Page, drawn: Page) -> (Int, Int) {
     expect goes_in_circles(page, one_more, driver)
   }
 
-  from_spaces = page.spots_of("PNESW").filter_map(space => page.leave(space))
+  from_spaces = page.places_of("PNESW").filter_map(space => page.leave(space))
   for driver in from_spaces + changes.keys() {
     if page.moves_to_exit(driver) is not none {
       expect follow_signs(page, posted, driver) is not none

@@ -1,7 +1,9 @@
 // Checks the printed work orders of random closures against the model, and their refusals too.
-import ./model { Driver, Page, Spot, after, back, compass, entering }
+import ./model { Driver, Page, after, back, compass, entering }
 import ./model_signs { best_sign, comes_from, follow_signs, label_on, obeying }
-import ./printed { lines_under, order_on, plan_of, printed_signs, refusal, remarks, report_on }
+import ./printed {
+  Remark, lines_under, order_on, plan_of, printed_signs, refusal, remarks, report_on,
+}
 import ./random_garages { draw_over, random_closure, random_marks }
 
 test "barriers drawn anywhere are refused at the first that's in a patch wholly on walls" (
@@ -21,20 +23,20 @@ test "barriers drawn anywhere are refused at the first that's in a patch wholly 
 
 fn check_obeying(page: Page, order: Str) {
   (no_entries, lost) = (remarks(order, "No entry signs"), remarks(order, "Spaces lost"))
-  entrances = entering(page).filter(driver => not page.closed.has(driver.spot))
+  entrances = entering(page).filter(driver => not page.closed.has(driver.place))
   shut = entrances.filter(driver => page.moves_to_exit(driver) is none)
   expect lines_under(order, "Entrances to shut").join("\n")
-    == shut.map(driver => label_on(page, driver.spot)).join("\n")
+    == shut.map(driver => label_on(page, driver.place)).join("\n")
 
   came_in = obeying(page, no_entries, entrances.filter(driver => not shut.has(driver)))
-  spaces = page.spots_of("PNESW")
-  var expected_lost = List<(Spot, Text)>(), leaving = List<Driver>()
+  spaces = page.places_of("PNESW")
+  var expected_lost = List<Remark>(), leaving = List<Driver>()
   for space in spaces {
     if page.closed.has(space) {
       expected_lost.push((space, "closed"))
     } else if page.leave(space) is some(driver) and page.moves_to_exit(driver) is not none {
       leaving.push(driver)
-      if not came_in.any(other => other.spot == driver.spot) {
+      if not came_in.any(other => other.place == driver.place) {
         expected_lost.push((space, "cars can still leave"))
       }
     } else {
@@ -47,13 +49,13 @@ fn check_obeying(page: Page, order: Str) {
 
   drivers = obeying(page, no_entries, came_in + leaving)
   expect drivers.all(driver => page.moves_to_exit(driver) is not none)
-  var expected_no_entries = List<(Spot, Text)>()
-  for spot in page.spots_of("+I") {
+  var expected_no_entries = List<Remark>()
+  for place in page.places_of("+I") {
     for (name, step) in compass {
       moved =
-        drivers.filter(driver => driver.spot == spot).filter_map(driver => page.go(driver, step))
+        drivers.filter(driver => driver.place == place).filter_map(driver => page.go(driver, step))
       if moved.any(next => page.moves_to_exit(next) is none) {
-        expected_no_entries.push((spot, "no entry going {name}"))
+        expected_no_entries.push((place, "no entry going {name}"))
       }
     }
   }
@@ -64,16 +66,16 @@ fn check_obeying(page: Page, order: Str) {
 fn check_sign_changes(page: Page, order: Str) {
   var signs = printed_signs(report_on(page)), expected = List<Text>()
   for driver, usually in copy signs {
-    behind = after(driver.spot, back(driver.facing))
+    behind = after(driver.place, back(driver.facing))
     sign = best_sign(page, driver)
-    if sign == usually or page.closed.has(driver.spot) or page.closed.has(behind) { continue }
-    expected.push_unique(label_on(page, driver.spot))
+    if sign == usually or page.closed.has(driver.place) or page.closed.has(behind) { continue }
+    expected.push_unique(label_on(page, driver.place))
     expected.push("{comes_from(page, driver)}: {sign} (usually {usually})")
     signs[driver] = sign
   }
 
   expect lines_under(order, "Signs to change").join("\n") == expected.join("\n")
-  for driver in page.spots_of("PNESW").filter_map(space => page.leave(space)) {
+  for driver in page.places_of("PNESW").filter_map(space => page.leave(space)) {
     if page.moves_to_exit(driver) is some(moves) {
       expect follow_signs(page, signs, driver) == moves
     }
@@ -92,8 +94,8 @@ test "the random closures have enough going on in them" {
   for seed in 0..200 {
     (usual, drawn) = random_closure(u64(seed)) else continue
     orders += order_on(usual, drawn)
-    closed_ramps += usual.spots_of("ab").count(end => usual.closed.has(end))
-    barriers_on_walls += drawn.spots_of("X").count(spot => usual.at(spot) == '.')
+    closed_ramps += usual.places_of("ab").count(end => usual.closed.has(end))
+    barriers_on_walls += drawn.places_of("X").count(place => usual.at(place) == '.')
   }
 
   for words in [

@@ -1,39 +1,39 @@
 // Draws random garages and closures, as the model's pages.
 import random
-import ./model { Page, Spot, after, arrow_for, back, steps, to_left }
+import ./model { Page, Place, after, arrow_for, back, steps, to_left }
 import ./printed { remarks, report_on }
 
 const side_length = 7
 
 // Draws a wandering lane, with a junction wherever it meets another.
-fn draw_lane(edit level: Map<Spot, u8>, edit rng: random.Rng, first: u8, last: u8) {
-  var spot: Spot = (rng.below(side_length), rng.below(side_length)), step = steps[rng.below(4)]
-  (start, first_step) = (spot, step)
+fn draw_lane(edit level: Map<Place, u8>, edit rng: random.Rng, first: u8, last: u8) {
+  var place: Place = (rng.below(side_length), rng.below(side_length)), step = steps[rng.below(4)]
+  (start, first_step) = (place, step)
   for _ in 0..4 + rng.below(14) {
-    spot = after(spot, step)
+    place = after(place, step)
     if rng.below(3) == 0 {
       step = to_left(if rng.below(2) == 0 { step } else { back(step) })
     }
 
     for _ in 0..3 {
-      ahead = after(spot, step)
+      ahead = after(place, step)
       if not (0 <= ahead.0 < side_length and 0 <= ahead.1 < side_length) { step = to_left(step) }
     }
 
-    level[spot] = if level.has(spot) { '+' } else { arrow_for(step) }
+    level[place] = if level.has(place) { '+' } else { arrow_for(step) }
   }
 
   // Each end gets an arrow of its own, since a ramp needs one.
   level[start] = arrow_for(first_step)
   level[after(start, back(first_step))] = first
-  level[spot] = arrow_for(step)
-  level[after(spot, step)] = last
+  level[place] = arrow_for(step)
+  level[after(place, step)] = last
 }
 
 pub fn random_page(seed: u64) -> Page {
   var rng = random.new(seed), lines = List<Text>()
   for number, lanes in ["++bOIOIOIa", "++IOIOIba+"] {
-    var level = Map<Spot, u8>()
+    var level = Map<Place, u8>()
     for ends in lanes.bytes.chunks(2) { draw_lane(edit level, edit rng, ends[0], ends[1]) }
 
     lines.push("Level {number}")
@@ -74,9 +74,9 @@ pub fn random_ramps(seed: u64) -> Page {
 
 // A closure needs a usual drawing that has no problems, so a random garage is mended first.
 
-pub fn draw_over(edit page: Page, spot: Spot, symbol: u8) {
-  line = page.lines[spot.0 - 1]
-  page.lines[spot.0 - 1] = "{line[..spot.1 - 1]}{Char(symbol)}{line[spot.1..]}"
+pub fn draw_over(edit page: Page, place: Place, symbol: u8) {
+  line = page.lines[place.0 - 1]
+  page.lines[place.0 - 1] = "{line[..place.1 - 1]}{Char(symbol)}{line[place.1..]}"
 }
 
 // Begins each loose lane with an entrance, ends each trap with an exit, and rubs out whatever else
@@ -95,7 +95,7 @@ fn mended(take page: Page) -> Page? {
       (remarks(report, "Spaces that can't be used"), u8('.')),
     ]
     (faults, symbol) = mends.first_where(mend => not mend.0.is_empty()) else return page
-    for (spot, _) in faults { draw_over(edit page, spot, symbol) }
+    for (place, _) in faults { draw_over(edit page, place, symbol) }
   }
 }
 
@@ -105,12 +105,12 @@ pub fn random_marks(seed: u64) -> (Page, Page)? {
   var usual = try mended(random_page(seed)), rng = random.new(seed +% 1)
   var drawn = copy usual
   rarity = 6 + rng.below(30)
-  for spot in usual.spots_of("^>v<+IOPNESWab.") {
-    if usual.lines[spot.0 - 1].starts_with("Level") { continue }
-    if rng.below(if usual.at(spot) is 'a' | 'b' { 4 } else { rarity }) != 0 { continue }
-    is_space = "PNESW".bytes.has(usual.at(spot))
-    draw_over(edit drawn, spot, if is_space { "X#. "[rng.below(4)] } else { 'X' })
-    if usual.at(spot) != '.' { usual.closed.add(spot) }
+  for place in usual.places_of("^>v<+IOPNESWab.") {
+    if usual.lines[place.0 - 1].starts_with("Level") { continue }
+    if rng.below(if usual.at(place) is 'a' | 'b' { 4 } else { rarity }) != 0 { continue }
+    is_space = "PNESW".bytes.has(usual.at(place))
+    draw_over(edit drawn, place, if is_space { "X#. "[rng.below(4)] } else { 'X' })
+    if usual.at(place) != '.' { usual.closed.add(place) }
   }
 
   (usual, drawn)
@@ -148,10 +148,10 @@ pub fn random_blocks(seed: u64) -> (Page, Page)? {
 
   var usual = try mended(Page { lines })
   var drawn = copy usual
-  for spot in usual.spots_of("O") {
+  for place in usual.places_of("O") {
     if rng.below(3) == 0 { continue }
-    draw_over(edit drawn, spot, 'X')
-    usual.closed.add(spot)
+    draw_over(edit drawn, place, 'X')
+    usual.closed.add(place)
   }
 
   (usual, drawn)

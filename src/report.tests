@@ -1,26 +1,26 @@
 // Checks the printed reports of random garages, by driving the model round them.
 import ./drawing
-import ./model { Driver, Page, Spot, after, back, compass, entering, steps }
+import ./model { Driver, Page, after, back, compass, entering, steps }
 import ./model_signs { best_sign, comes_from, follow_signs, label_on }
 import ./printed {
-  lines_under, plan_of, printed_signs, remarks, report_on, side_named_in, spots_in,
+  Remark, lines_under, places_in, plan_of, printed_signs, remarks, report_on, side_named_in,
 }
 import ./ramps
 import ./random_garages { draw_over, random_page, random_ramps }
 import ./roads { Garage }
 import ./survey
 
-fn is_reached(page: Page, space: Spot) -> Bool {
+fn is_reached(page: Page, space: model.Place) -> Bool {
   page.open_side(space) is some(side)
-    and page.explore(entering(page)).any((driver, _) => driver.spot == after(space, side))
+    and page.explore(entering(page)).any((driver, _) => driver.place == after(space, side))
 }
 
 fn check_spaces(page: Page, report: Str) {
   signs = printed_signs(report)
   listed = remarks(report, "All spaces")
-  expect listed.map(entry => entry.0) == page.spots_of("PNESW")
+  expect listed.map(entry => entry.0) == page.places_of("PNESW")
 
-  var unusable = List<(Spot, Text)>()
+  var unusable = List<Remark>()
   for (space, remark) in listed {
     expect side_named_in(remark) == page.open_side(space)
     expect remark.starts_with("not open to any lane") == page.lane_sides(space).is_empty()
@@ -48,22 +48,22 @@ fn check_spaces(page: Page, report: Str) {
 }
 
 fn check_signs(page: Page, report: Str) {
-  var arrivals = page.spots_of("PNESW").filter_map(space => page.leave(space))
-  for spot in page.spots_of("^>v<+I") {
-    arrivals.append(steps.filter_map(step => page.go(Driver { spot, facing: step }, step)))
+  var arrivals = page.places_of("PNESW").filter_map(space => page.leave(space))
+  for place in page.places_of("^>v<+I") {
+    arrivals.append(steps.filter_map(step => page.go(Driver { place, facing: step }, step)))
   }
 
   signs = printed_signs(report)
-  expect Set.of(signs.keys()) == Set.of(arrivals.filter(driver => page.at(driver.spot) == '+'))
+  expect Set.of(signs.keys()) == Set.of(arrivals.filter(driver => page.at(driver.place) == '+'))
   for driver, words in signs {
     expect follow_signs(page, signs, driver) == page.moves_to_exit(driver)
     expect words == best_sign(page, driver)
   }
 
   var expected = List<Text>()
-  for spot in page.spots_of("+") {
-    drivers = steps.map(facing => Driver { spot, facing }).filter(driver => signs.has(driver))
-    if not drivers.is_empty() { expected.push(label_on(page, spot)) }
+  for place in page.places_of("+") {
+    drivers = steps.map(facing => Driver { place, facing }).filter(driver => signs.has(driver))
+    if not drivers.is_empty() { expected.push(label_on(page, place)) }
     for driver in drivers { expected.push("{comes_from(page, driver)}: {signs[driver]}") }
   }
 
@@ -71,8 +71,8 @@ fn check_signs(page: Page, report: Str) {
 }
 
 fn dead_end_for(page: Page, driver: Driver) -> Text {
-  if page.at(driver.spot) == '+' { return "dead end for drivers {comes_from(page, driver)}" }
-  ahead = page.at(after(driver.spot, driver.facing))
+  if page.at(driver.place) == '+' { return "dead end for drivers {comes_from(page, driver)}" }
+  ahead = page.at(after(driver.place, driver.facing))
   match ahead {
     'X' => "dead end at a barrier"
     'I' => "dead end at an entrance"
@@ -83,19 +83,19 @@ fn dead_end_for(page: Page, driver: Driver) -> Text {
 }
 
 fn check_traps(page: Page, report: Str) {
-  parked = page.spots_of("PNESW").filter(space => is_reached(page, space))
-  var expected = Set<(Spot, Text)>()
+  parked = page.places_of("PNESW").filter(space => is_reached(page, space))
+  var expected = Set<Remark>()
   for driver, _ in page.explore(entering(page) + parked.filter_map(space => page.leave(space))) {
     if page.moves_to_exit(driver) is not none {
       for (name, step) in compass {
         if page.go(driver, step) is some(next) and page.moves_to_exit(next) is none {
-          expected.add((driver.spot, "no way out after going {name} from here"))
+          expected.add((driver.place, "no way out after going {name} from here"))
         }
       }
-    } else if page.at(driver.spot) == 'I' {
-      expected.add((driver.spot, "this entrance leads to no exit"))
+    } else if page.at(driver.place) == 'I' {
+      expected.add((driver.place, "this entrance leads to no exit"))
     } else if steps.all(step => page.go(driver, step) is none) {
-      expected.add((driver.spot, dead_end_for(page, driver)))
+      expected.add((driver.place, dead_end_for(page, driver)))
     }
   }
 
@@ -103,8 +103,8 @@ fn check_traps(page: Page, report: Str) {
 }
 
 fn check_ramps(page: Page, report: Str) {
-  var expected = List<(Spot, Text)>()
-  for end in page.spots_of("ab") {
+  var expected = List<Remark>()
+  for end in page.places_of("ab") {
     if page.ramp_fault(end) is some(fault) {
       expected.push((end, "ramp {Char(page.at(end))} {fault}"))
     }
@@ -115,16 +115,16 @@ fn check_ramps(page: Page, report: Str) {
 
 fn check_gaps(page: Page, report: Str) {
   var expected = List<Text>()
-  if page.spots_of("I").is_empty() { expected.push("There's no entrance (I).") }
-  if page.spots_of("O").is_empty() { expected.push("There's no exit (O).") }
-  for spot in (page.loose_spots() + page.loose_exits()).sorted() {
-    what = match page.at(spot) {
+  if page.places_of("I").is_empty() { expected.push("There's no entrance (I).") }
+  if page.places_of("O").is_empty() { expected.push("There's no exit (O).") }
+  for place in (page.loose_places() + page.loose_exits()).sorted() {
+    what = match page.at(place) {
       '+' => "junction. Is the + out of its lane?"
       'O' => "exit. Is a + missing?"
       else => "lane. Is a + missing?"
     }
 
-    expected.push("{label_on(page, spot)}: nothing leads into this {what}")
+    expected.push("{label_on(page, place)}: nothing leads into this {what}")
   }
 
   expect lines_under(report, "Gaps in the drawing").join("\n") == expected.join("\n")
@@ -145,26 +145,26 @@ test "every section of the report agrees with a model driver" (seed: u64) {
 
 fn check_all_is_reached(page: Page) {
   var starts = entering(page)
-  for end in page.spots_of("ab") {
+  for end in page.places_of("ab") {
     starts.append(steps.filter_map(facing => {
-      page.go(Driver { spot: after(end, back(facing)), facing }, facing)
+      page.go(Driver { place: after(end, back(facing)), facing }, facing)
     }))
   }
 
   for line in lines_under(report_on(page), "Gaps in the drawing") {
     (where_it_is, some(_)) = line.cut_text(": ") else continue
-    starts.append(steps.map(facing => Driver { spot: spots_in(where_it_is)[0], facing }))
+    starts.append(steps.map(facing => Driver { place: places_in(where_it_is)[0], facing }))
   }
 
-  reached = Set.of(page.explore(starts).keys().map(driver => driver.spot))
-  expect page.spots_of("^>v<+O").filter(spot => not reached.has(spot)) == []
+  reached = Set.of(page.explore(starts).keys().map(driver => driver.place))
+  expect page.places_of("^>v<+O").filter(place => not reached.has(place)) == []
 }
 
 test "with no barriers, all of the road is reached from an entrance, a ramp or a listed gap" {
   for seed in 0..300 {
     for drawn in [random_page(u64(seed)), random_ramps(u64(seed))] {
       var page = Page { lines: drawn.lines.map(line => line.replace("X", "+")) }
-      ends = page.spots_of("ab")
+      ends = page.places_of("ab")
       unmatched = ends.filter(end => page.ramp_fault(end) is not none)
       for rubbed_out in [unmatched, ends] {
         for end in rubbed_out { draw_over(edit page, end, '.') }
@@ -194,7 +194,7 @@ test "ramps that are drawn any old way agree with the model, and have every faul
   for seed in 0..600 {
     page = random_ramps(u64(seed))
     check_report(page, report_on(page))
-    for end in page.spots_of("ab") { faults.add(page.ramp_fault(end) else "matches") }
+    for end in page.places_of("ab") { faults.add(page.ramp_fault(end) else "matches") }
     open_ramps += Garage(plan_of(page)).landings.size
   }
 
