@@ -6,12 +6,9 @@ import ./roads { Garage }
 import ./routes { can_exit, can_exit_within, can_move, measures_exits }
 import ./search { Visits, is_within }
 import ./signs {
-  Sign, Signs, can_come_in, is_approach, leads_out_within, obey, same_signs_lead_out,
-  shows_best_way,
+  Moves, Sign, Signs, can_come_in, is_approach, leads_out, leads_out_within, obey,
+  same_signs_lead_out, shows_best_way,
 }
-
-// Unlike an Int, this has no limit, so two routes can always be joined.
-pub spec data Moves { count: Int }
 
 pub spec fn leads_to_within(garage: Garage, signs: Signs, from: Car, to: Car, moves: Int) -> Bool {
   if moves < 0 { return false }
@@ -23,11 +20,6 @@ pub spec fn leads_to_within(garage: Garage, signs: Signs, from: Car, to: Car, mo
 pub spec fn leads_to(garage: Garage, signs: Signs, from: Car, to: Car) -> Bool {
   opaque
   any moves: Moves { leads_to_within(garage, signs, from, to, moves.count) }
-}
-
-pub spec fn leads_out(garage: Garage, signs: Signs, car: Car) -> Bool {
-  opaque
-  any moves: Moves { leads_out_within(garage, signs, car, moves.count) }
 }
 
 pub spec fn points_to_way_out(garage: Garage, car: Car, sign: Sign) -> Bool {

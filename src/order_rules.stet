@@ -14,11 +14,16 @@ spec fn comes_in(garage: Garage, order: WorkOrder, car: Car) -> Bool {
     and not order.entrances_to_shut.has(car.place)
 }
 
-// The car has just come in, or has pulled out of a space that's usable or can still be left.
+// The order says that the space is usable, or that its car can still leave.
+spec fn may_leave(lost: Map<Place, Loss>, space: Space) -> Bool {
+  lost.get(space.place) is none | some(:can_still_leave)
+}
+
+// The car has just come in, or has pulled out of a space that it may leave.
 spec fn sets_off(garage: Garage, spaces: [Space], order: WorkOrder, car: Car) -> Bool {
   opaque
   comes_in(garage, order, car) or any space in spaces {
-    order.lost.get(space.place) is none | some(:can_still_leave) and space.departure(garage) == car
+    may_leave(order.lost, space) and space.departure(garage) == car
   }
 }
 
@@ -85,27 +90,49 @@ spec fn are_changed(usual: Signs, changes: Map<Car, SignChange>, posted: Signs) 
   }
 }
 
-// What `keep_signs` needs to know of an order that no sign has been taken out of.
-spec fn is_whole(garage: Garage, usual: Survey, order: WorkOrder) -> Bool {
-  (every car, change in order.sign_changes {
-    can_come_in(garage, car)
-      and usual.signs.get(car) == change.usually
-      and change.sign != change.usually
-  })
-    and (every posted: Signs {
-      every car: Car {
-        if are_changed(usual.signs, order.sign_changes, posted) and can_come_in(garage, car) {
-          posted.get(car) is some(sign)
-            and (sign is :no_way_out) == not can_exit(garage, car)
-            and shows_best_way(garage, posted, car)
-        }
-      }
-    })
-    and every space in usual.spaces {
-      if order.lost.get(space.place) is none | some(:can_still_leave) {
-        space.departure(garage) is some(car)
-          and can_exit(garage, car)
-          and (garage.plan.at(car.place) is :arrow(_) or can_come_in(garage, car))
+// Each change is at a way into a junction that's still open, and differs from the usual sign there.
+spec fn are_real_changes(garage: Garage, usual: Signs, changes: Map<Car, SignChange>) -> Bool {
+  every car, change in changes {
+    can_come_in(garage, car) and usual.get(car) == change.usually and change.sign != change.usually
+  }
+}
+
+// With the signs changed as listed, each open way into a junction has one that shows a shortest way
+// out, or says that there's none.
+spec fn changes_show_best_ways(
+  garage: Garage,
+  usual: Signs,
+  changes: Map<Car, SignChange>,
+) -> Bool {
+  every posted: Signs {
+    every car: Car {
+      if are_changed(usual, changes, posted) and can_come_in(garage, car) {
+        posted.get(car) is some(sign)
+          and (sign is :no_way_out) == not can_exit(garage, car)
+          and shows_best_way(garage, posted, car)
       }
     }
+  }
+}
+
+// With the signs changed as listed, they lead out from every space that may be left.
+spec fn gets_parked_cars_out(garage: Garage, usual: Survey, order: WorkOrder) -> Bool {
+  every posted: Signs {
+    every space in usual.spaces {
+      if are_changed(usual.signs, order.sign_changes, posted) and may_leave(order.lost, space) {
+        space.departure(garage) is some(car) and leads_out(garage, posted, car)
+      }
+    }
+  }
+}
+
+// A car that may leave pulls out onto an arrow, or a way into a junction, that has a way out.
+spec fn parked_cars_join_way_out(garage: Garage, spaces: [Space], lost: Map<Place, Loss>) -> Bool {
+  every space in spaces {
+    if may_leave(lost, space) {
+      space.departure(garage) is some(car)
+        and can_exit(garage, car)
+        and (garage.plan.at(car.place) is :arrow(_) or can_come_in(garage, car))
+    }
+  }
 }

@@ -2,6 +2,7 @@
 part proofs/signs
 
 import ./grid { Car, Direction, Place, Turn, opposite, turned }
+import ./parking { Space }
 import ./roads { Garage }
 import ./routes { can_exit, can_exit_within, can_move, measures_exits }
 import ./search { Visits, is_within }
@@ -25,6 +26,15 @@ pub spec fn leads_out_within(garage: Garage, signs: Signs, car: Car, moves: Int)
   if moves < 0 { return false }
   garage.plan.at(car.place) is :exit
     or (obey(garage, signs, car) is some(next) and leads_out_within(garage, signs, next, moves - 1))
+}
+
+// Unlike an Int, this has no limit, so two routes can always be joined.
+pub spec data Moves { count: Int }
+
+// A driver who follows the arrows and the signs gets to an exit.
+pub spec fn leads_out(garage: Garage, signs: Signs, car: Car) -> Bool {
+  opaque
+  any moves: Moves { leads_out_within(garage, signs, car, moves.count) }
 }
 
 // From here, the signs get a driver out as quickly as any route could.

@@ -5,7 +5,7 @@ import ./parking { Space, can_leave, can_reach }
 import ./ramps { Unmatched, is_listed, is_unmatched }
 import ./roads { Garage }
 import ./routes { can_arrive, can_exit, can_get_to, can_move, entering_cars }
-import ./signs { Signs, can_come_in, leads_out_within, shows_best_way }
+import ./signs { Signs, can_come_in, leads_out, shows_best_way }
 import ./spaces { opening, opens_to }
 import ./traps { Trap, is_trap_for }
 
@@ -64,8 +64,7 @@ pub fn of(garage: Garage) -> Survey {
   // who came back to the same position would go round forever, and this rules that out too.
   claim every space in result.spaces {
     if space.is_usable() {
-      space.departure(garage) is some(car)
-        and any moves: Int { leads_out_within(garage, result.signs, car, moves) }
+      space.departure(garage) is some(car) and leads_out(garage, result.signs, car)
     }
   }
 
@@ -141,26 +140,27 @@ pub fn of(garage: Garage) -> Survey {
 
   // A car that pulls out onto a junction may have a turn open to it that no other car has.
   leaving = spaces.filter(space => space.is_reachable).filter_map(space => space.departure(garage))
-  spec entrances = entering
   starts = entering + leaving
   found = traps.find(garage, starts, ways_out)
   prove every car: Car { starts.has(car) == is_start(garage, spaces, car) }
   proof routes.arrivals_have_a_start(garage, starts)
-  proof routes.more_starts_reach_more(garage, entrances, starts)
+  proof routes.more_starts_reach_more(garage, entering_cars(garage), starts)
   prove if found.is_empty() {
     every car: Car {
-      if can_arrive(garage, entrances, car) { can_exit(garage, car) }
+      if can_arrive(garage, entering_cars(garage), car) { can_exit(garage, car) }
     }
   } by {
-    traps.nobody_is_stuck(garage, entrances)
+    traps.nobody_is_stuck(garage, entering_cars(garage))
   }
 
+  planned = signs.plan(garage, ways_out)
+  proof signs.plan_leads_from_spaces(garage, planned, spaces)
   Survey {
     gaps: gaps.find(garage),
     unmatched_ramps: garage.unmatched_ramps,
     traps: found,
     spaces,
-    signs: signs.plan(garage, ways_out),
+    signs: planned,
   }
 }
 

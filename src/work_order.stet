@@ -2,7 +2,7 @@
 part order_rules, proofs/work_order
 
 import ./grid { Car, Direction, Place }
-import ./kept_signs { leads_as_far, leads_back, leads_out, points_to_way_out }
+import ./kept_signs { leads_as_far, leads_back, points_to_way_out }
 import ./parking { Space, can_leave }
 import ./roads { Garage }
 import ./routes {
@@ -10,7 +10,7 @@ import ./routes {
   measures_exits,
 }
 import ./search { Visits }
-import ./signs { Sign, Signs, can_come_in, leads_out_within, obey, shows_best_way }
+import ./signs { Sign, Signs, can_come_in, leads_out, leads_out_within, obey, shows_best_way }
 import ./spaces { opens_to }
 import ./survey { Survey }
 import ./traps { Trap, is_trap_for }
@@ -63,15 +63,7 @@ pub fn of(garage: Garage, usual: Survey) -> WorkOrder {
   }
 
   // With the signs changed as listed, they lead out from every space that's usable or can be left.
-  claim every posted: Signs {
-    every space in usual.spaces {
-      if are_changed(usual.signs, result.sign_changes, posted)
-          and result.lost.get(space.place) is none | some(:can_still_leave) {
-        space.departure(garage) is some(car)
-          and any moves: Int { leads_out_within(garage, posted, car, moves) }
-      }
-    }
-  }
+  claim gets_parked_cars_out(garage, usual, result)
 
   // Each section lists just what README.md says.
   claim every car: Car {
@@ -84,21 +76,8 @@ pub fn of(garage: Garage, usual: Survey) -> WorkOrder {
     }
   }
 
-  claim every car, change in result.sign_changes {
-    can_come_in(garage, car)
-      and usual.signs.get(car) == change.usually
-      and change.sign != change.usually
-  }
-
-  claim every posted: Signs {
-    every car: Car {
-      if are_changed(usual.signs, result.sign_changes, posted) and can_come_in(garage, car) {
-        posted.get(car) is some(sign)
-          and (sign is :no_way_out) == not can_exit(garage, car)
-          and shows_best_way(garage, posted, car)
-      }
-    }
-  }
+  claim are_real_changes(garage, usual.signs, result.sign_changes)
+  claim changes_show_best_ways(garage, usual.signs, result.sign_changes)
 
   claim every place, _ in result.lost {
     any space in usual.spaces { space.place == place }
@@ -108,7 +87,8 @@ pub fn of(garage: Garage, usual: Survey) -> WorkOrder {
     result.lost.get(space.place) == loss_for(garage, space, may_reach(garage, result, space))
   }
 
-  claim is_whole(garage, usual, result)
+  // `keep_signs` relies on this too.
+  claim parked_cars_join_way_out(garage, usual.spaces, result.lost)
 
   ways_out = routes.to_exits(garage)
   entering = entering_cars(garage)
@@ -125,12 +105,10 @@ pub fn of(garage: Garage, usual: Survey) -> WorkOrder {
     .filter(space => lost.get(space.place) is none | some(:can_still_leave))
     .filter_map(space => space.departure(garage))
   prove every car: Car {
-    leaving.has(car) == any space in usual.spaces {
-      lost.get(space.place) is none | some(:can_still_leave) and space.departure(garage) == car
-    }
+    leaving.has(car)
+      == any space in usual.spaces { may_leave(lost, space) and space.departure(garage) == car }
   }
 
-  spec entrances = entering
   starts = entering + leaving
   found = traps.find(garage, starts, ways_out)
   planned = signs.plan(garage, ways_out)
@@ -142,15 +120,17 @@ pub fn of(garage: Garage, usual: Survey) -> WorkOrder {
   }
 
   proof traps_fit_order(garage, starts, found, order)
-  proof drivers_fit_order(garage, ways_out, usual.spaces, entrances, starts, order)
+  proof drivers_fit_order(garage, ways_out, usual.spaces, entering_cars(garage), starts, order)
   proof changes_fit_plan(garage, usual.signs, planned, order.sign_changes)
-  proof plan_leads_from_spaces(garage, planned, usual.spaces)
+  proof signs.plan_leads_from_spaces(garage, planned, usual.spaces)
   order
 }
 
 // Takes the signs that can be left alone out of an order that `of` made.
 pub fn keep_signs(garage: Garage, usual: Survey, take order: WorkOrder) -> WorkOrder {
-  proved require is_whole(garage, usual, order)
+  proved require are_real_changes(garage, usual.signs, order.sign_changes)
+  proved require changes_show_best_ways(garage, usual.signs, order.sign_changes)
+  proved require parked_cars_join_way_out(garage, usual.spaces, order.lost)
 
   // It only takes away signs to change, and only those whose usual one points to a way out.
   claim identical(result, WorkOrder { ..old order, sign_changes: result.sign_changes })
@@ -171,15 +151,7 @@ pub fn keep_signs(garage: Garage, usual: Survey, take order: WorkOrder) -> WorkO
 
   // With the signs changed as listed, they lead out from every space that's usable or can be left,
   // and from every way into a junction that has a way out.
-  claim every posted: Signs {
-    every space in usual.spaces {
-      if are_changed(usual.signs, result.sign_changes, posted)
-          and result.lost.get(space.place) is none | some(:can_still_leave) {
-        space.departure(garage) is some(car) and leads_out(garage, posted, car)
-      }
-    }
-  }
-
+  claim gets_parked_cars_out(garage, usual, result)
   claim every posted: Signs {
     every car: Car {
       if are_changed(usual.signs, result.sign_changes, posted) and can_come_in(garage, car) {

@@ -1,4 +1,4 @@
-// Lemmas that go by induction on the number of moves.
+// The steps from each sign to a whole way out.
 part of signs
 
 proof fn signs_lead_out(garage: Garage, ways_out: Visits, signs: Signs, car: Car, moves: Int) {
@@ -38,5 +38,25 @@ pub proof fn same_signs_lead_out(
 
   if moves >= 0 and obey(garage, planned, car) is some(next) {
     same_signs_lead_out(garage, planned, posted, next, moves - 1)
+  }
+}
+
+// A car pulls out onto an arrow, or onto a junction that has a sign for it.
+pub proof fn plan_leads_from_spaces(garage: Garage, planned: Signs, spaces: [Space]) {
+  require every space in spaces {
+    if space.opening is :toward(side) { opens_to(garage.plan, space.place, side) }
+  }
+
+  require every car: Car { planned.has(car) == can_come_in(garage, car) }
+  require every car: Car {
+    if garage.plan.at(car.place) is :arrow(_) or planned.has(car) {
+      shows_best_way(garage, planned, car)
+    }
+  }
+
+  claim every space in spaces {
+    if space.departure(garage) is some(car) and can_exit(garage, car) {
+      leads_out(garage, planned, car)
+    }
   }
 }

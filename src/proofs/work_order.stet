@@ -149,26 +149,6 @@ proof fn changes_fit_plan(
   }
 }
 
-// A car pulls out onto an arrow, or onto a junction that has a sign for it.
-proof fn plan_leads_from_spaces(garage: Garage, planned: Signs, spaces: [Space]) {
-  require every space in spaces {
-    if space.opening is :toward(side) { opens_to(garage.plan, space.place, side) }
-  }
-
-  require every car: Car { planned.has(car) == can_come_in(garage, car) }
-  require every car: Car {
-    if garage.plan.at(car.place) is :arrow(_) or planned.has(car) {
-      shows_best_way(garage, planned, car)
-    }
-  }
-
-  claim every space in spaces {
-    if space.departure(garage) is some(car) and can_exit(garage, car) {
-      any moves: Int { leads_out_within(garage, planned, car, moves) }
-    }
-  }
-}
-
 proof fn searches_give_loss(
   garage: Garage,
   entering: [Car],
@@ -241,14 +221,13 @@ proof fn drivers_fit_order(
   }
 
   require every space in spaces {
-    if order.lost.get(space.place) is none | some(:can_still_leave) { can_leave(garage, space) }
+    if may_leave(order.lost, space) { can_leave(garage, space) }
   }
 
   require every car: Car {
     starts.has(car)
       == (entering.has(car) or any space in spaces {
-        order.lost.get(space.place) is none | some(:can_still_leave)
-          and space.departure(garage) == car
+        may_leave(order.lost, space) and space.departure(garage) == car
       })
   }
 
