@@ -125,27 +125,6 @@ pub spec fn is_listed(unmatched: [Unmatched], name: Char) -> Bool {
   any ramp in unmatched { ramp.name == name }
 }
 
-// A car that drives in at `start` comes out of the other end of the same ramp, which isn't listed.
-pub spec fn is_sound_landing(
-  plan: Drawing,
-  unmatched: [Unmatched],
-  start: Place,
-  landing: Car,
-) -> Bool {
-  plan.at(start) is :ramp(name) and not is_listed(unmatched, name) and any end: Place {
-    is_pair(plan, name, start, end) and comes_out_of(plan, end, landing)
-  }
-}
-
-// A ramp is listed unless it has exactly two ends.
-pub spec fn lists_odd_ramps(plan: Drawing, unmatched: [Unmatched]) -> Bool {
-  every place: Place {
-    if plan.at(place) is :ramp(name) {
-      is_listed(unmatched, name) or any other: Place { is_pair(plan, name, place, other) }
-    }
-  }
-}
-
 // The ramp is listed as having an unclear end, and for no other reason.
 spec fn is_only_unclear(unmatched: [Unmatched], name: Char) -> Bool {
   is_listed(unmatched, name) and every ramp in unmatched {

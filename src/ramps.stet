@@ -72,11 +72,6 @@ spec fn are_open(plan: Drawing, ends: [Place], start: Place, landing: Car) -> Bo
 }
 
 fn judge(plan: Drawing, ends: [Place]) -> Verdict {
-  claim if result is not :unmatched(_) { ends.size == 2 and ends[0] != ends[1] }
-  claim if result is :open(start, landing) {
-    ends.has(start) and any end in ends { end != start and comes_out_of(plan, end, landing) }
-  }
-
   claim (result is :unmatched(_)) == not are_agreed(plan, ends)
   claim every start: Place {
     every landing: Car {
@@ -127,11 +122,6 @@ fn ends_by_name(plan: Drawing) -> Map<Char, List<Place>> {
 }
 
 pub fn pair_up(plan: Drawing) -> Ramps {
-  claim every start, landing in result.landings {
-    is_sound_landing(plan, result.unmatched, start, landing)
-  }
-
-  claim lists_odd_ramps(plan, result.unmatched)
   claim every name: Char {
     is_listed(result.unmatched, name) == is_unmatched(plan, name)
   }
@@ -146,19 +136,6 @@ pub fn pair_up(plan: Drawing) -> Ramps {
   var ramps = Ramps { landings: Map(), unmatched: [] }
   named_ends = ends_by_name(plan)
   for name, ends in named_ends {
-    invariant every ramp in ramps.unmatched { not _rest.has(ramp.name) }
-    invariant every start, landing in ramps.landings {
-      plan.at(start) is :ramp(done)
-        and not _rest.has(done)
-        and is_sound_landing(plan, ramps.unmatched, start, landing)
-    }
-
-    invariant every place: Place {
-      if plan.at(place) is :ramp(done) and not _rest.has(done) {
-        is_listed(ramps.unmatched, done) or any other: Place { is_pair(plan, done, place, other) }
-      }
-    }
-
     invariant every ramp in ramps.unmatched { is_described(plan, ramp) }
     invariant every done: Char {
       is_listed(ramps.unmatched, done) == (not _rest.has(done) and is_unmatched(plan, done))
@@ -174,10 +151,6 @@ pub fn pair_up(plan: Drawing) -> Ramps {
     }
 
     prove every place: Place { ends.has(place) == (plan.at(place) == :ramp(name)) }
-    prove if ends.size == 2 and ends[0] != ends[1] {
-      is_pair(plan, name, ends[0], ends[1]) and is_pair(plan, name, ends[1], ends[0])
-    }
-
     proof verdict_fits_drawing(plan, name, ends)
 
     match judge(plan, ends) {

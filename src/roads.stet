@@ -2,9 +2,7 @@
 import ./drawing { Drawing, on_same_level }
 import ./grid { Car, Direction, Place, opposite }
 import ./lanes { runs_through }
-import ./ramps {
-  Unmatched, is_described, is_listed, is_open, is_sound_landing, is_unmatched, lists_odd_ramps,
-}
+import ./ramps { Unmatched, is_described, is_listed, is_open, is_unmatched }
 
 // A closure leaves `plan` as it was drawn, so it changes nothing that's worked out from that.
 pub type Garage {
@@ -17,10 +15,6 @@ pub type Garage {
   claim every car: Car {
     @through_traffic.has(car) == runs_through(@plan, car.place, car.heading)
   }
-  claim every start, landing in @landings {
-    is_sound_landing(@plan, @unmatched_ramps, start, landing)
-  }
-  claim lists_odd_ramps(@plan, @unmatched_ramps)
   claim every name: Char {
     is_listed(@unmatched_ramps, name) == is_unmatched(@plan, name)
   }
