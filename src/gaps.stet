@@ -5,9 +5,9 @@ import ./ramps { is_unmatched }
 import ./roads { Garage }
 import ./routes { can_move }
 
-// A loose lane is most often a fork that was drawn without its +, and so would get no sign. It may
-// begin at an arrow or a junction, or be just an exit.
-pub type Gap = no_entrance | no_exit | loose_lane(Place)
+// A square is loose if nothing leads into it. That's most often because a fork was drawn without
+// its +, and so would get no sign.
+pub type Gap = no_entrance | no_exit | loose_lane(Place) | loose_junction(Place) | loose_exit(Place)
 
 pub spec fn has_way_in(garage: Garage, place: Place) -> Bool {
   opaque
@@ -31,34 +31,55 @@ pub fn find(garage: Garage) -> List<Gap> {
   // A junction or an exit that nothing leads into is listed, unless it's excused.
   claim every place: Place {
     if garage.plan.at(place) is :junction | :exit and not has_way_in(garage, place) {
-      result.has(:loose_lane(place)) == not is_excused(garage.plan, place)
+      is_loose = not is_excused(garage.plan, place)
+      result.has(:loose_junction(place)) == (is_loose and garage.plan.at(place) is :junction)
+        and result.has(:loose_exit(place)) == (is_loose and garage.plan.at(place) is :exit)
+        and not result.has(:loose_lane(place))
     }
   }
 
   var gaps = List<Gap>()
   if garage.plan.places_of(:entrance).is_empty() { gaps.push(:no_entrance) }
   if garage.plan.places_of(:exit).is_empty() { gaps.push(:no_exit) }
-  for place in loose_lanes(garage) { gaps.push(:loose_lane(place)) }
-  gaps
+  gaps + loose_squares(garage).map(place => gap_at(garage.plan, place))
 }
 
-// Returns where each stretch of road begins that nothing leads into, in reading order. A loop has
-// no beginning, so it's given by its first square on the page.
-fn loose_lanes(garage: Garage) -> List<Place> {
+fn gap_at(plan: Drawing, place: Place) -> Gap {
+  match plan.at(place) {
+    :junction => :loose_junction(place)
+    :exit => :loose_exit(place)
+    else => :loose_lane(place)
+  }
+}
+
+// Returns the first square of each stretch of road that nothing leads into, in reading order. The
+// stretch may be just an exit. A loop has no beginning, so it's given by its first square on the
+// page.
+fn loose_squares(garage: Garage) -> List<Place> {
+  claim every place: Place {
+    if garage.plan.at(place) is :junction | :exit and not has_way_in(garage, place) {
+      result.has(place) == not is_excused(garage.plan, place)
+    }
+  }
+
   road = garage.plan.squares.keys()
     .filter(place => garage.plan.at(place) is :arrow(_) | :junction | :entrance | :exit)
-  var explained = Set<Place>()
-  _ = explore(garage, road.filter(place => may_begin_at(garage, place)), edit explained)
 
-  // One that's found early may lie along a stretch that's found later, so go over them backwards.
+  // Nothing is loose if an entrance or an excused square leads to it.
+  var explained = Set<Place>()
+  _ = explore(garage, road.filter(place => needs_no_way_in(garage, place)), edit explained)
+
+  // Of the rest, a square may be loose if none that's earlier on the page leads to it.
   var seen = copy explained
   candidates = explore(garage, road, edit seen)
+
+  // One that's found early may lie along a stretch that's found later, so go over them backwards.
   explore(garage, candidates.reversed(), edit explained).reversed()
 }
 
-// A lane may begin after a barrier. One that begins at a bad ramp is reported with the ramp.
+// A barrier may be standing on the way in. What a bad ramp cuts off is reported with the ramp.
 // A ramp that matches leads only to its own arrow, and never to a junction or an exit beside it.
-fn may_begin_at(garage: Garage, place: Place) -> Bool {
+fn needs_no_way_in(garage: Garage, place: Place) -> Bool {
   plan = garage.plan
   match plan.at(place) {
     :arrow(pointing) => plan.beside(place, opposite(pointing)) is :ramp(_)

@@ -15,7 +15,7 @@ test "a lane may begin at a junction, a bend, a barrier or a ramp" {
 }
 
 test "a + that's drawn beside its lane, and not in it, starts from nowhere" {
-  expect find(garage_of(["I>>>O", "..+", "..v"])) == [:loose_lane(Place { line: 3, column: 3 })]
+  expect find(garage_of(["I>>>O", "..+", "..v"])) == [:loose_junction(Place { line: 3, column: 3 })]
 }
 
 test "a loop that forks off without a + starts from nowhere" {
@@ -23,7 +23,8 @@ test "a loop that forks off without a + starts from nowhere" {
 }
 
 test "a loose stretch is listed once, where it begins, even if it runs up the page" {
-  expect find(garage_of(["I>>>O", "..^", "..++"])) == [:loose_lane(Place { line: 4, column: 3 })]
+  expect find(garage_of(["I>>>O", "..^", "..++"]))
+    == [:loose_junction(Place { line: 4, column: 3 })]
 }
 
 test "a junction or a loop that a barrier cuts off isn't a gap" {
@@ -36,8 +37,13 @@ test "a barrier hides a lane that nothing leads into" {
 
 test "no + or exit is excused by either end of a ramp that matches, whether it's open or closed" {
   (way_in, way_out, symbol) = (each("I>a", "IXa"), each("a>O", "aXO"), each("+", "O"))
+  places = [Place { line: 3, column: 3 }, Place { line: 6, column: 1 }]
   expect find(garage_of([way_in, "..{symbol}", "Level 2", way_out, symbol]))
-    == [:loose_lane(Place { line: 3, column: 3 }), :loose_lane(Place { line: 6, column: 1 })]
+    == places.map(place => if symbol == "+" {
+      Gap.loose_junction(place)
+    } else {
+      :loose_exit(place)
+    })
 }
 
 test "a + is excused by an end of a ramp that's unmatched" {
@@ -46,7 +52,7 @@ test "a + is excused by an end of a ramp that's unmatched" {
 
 test "an exit needs an arrow into it, or a junction, a barrier or an unmatched ramp beside it" {
   for symbol in "^>v<+IOXPa.".chars {
-    is_listed = find(garage_of(["{symbol}O"])).has(:loose_lane(Place { line: 2, column: 2 }))
+    is_listed = find(garage_of(["{symbol}O"])).has(:loose_exit(Place { line: 2, column: 2 }))
     expect is_listed == (symbol is not '>' | '+' | 'X' | 'a')
   }
 }

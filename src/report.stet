@@ -70,10 +70,9 @@ fn gap_line(plan: Drawing, gap: Gap) -> Text {
   match gap {
     :no_entrance => "There's no entrance (I)."
     :no_exit => "There's no exit (O)."
-    :loose_lane(place) if plan.at(place) is :junction =>
+    :loose_junction(place) =>
       "{label(plan, place)}: nothing leads into this junction. Is the + out of its lane?"
-    :loose_lane(place) if plan.at(place) is :exit =>
-      "{label(plan, place)}: nothing leads into this exit. Is a + missing?"
+    :loose_exit(place) => "{label(plan, place)}: nothing leads into this exit. Is a + missing?"
     :loose_lane(place) => "{label(plan, place)}: nothing leads into this lane. Is a + missing?"
   }
 }
