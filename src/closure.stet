@@ -2,11 +2,11 @@
 part proofs/closure
 
 import graph
-import printf
 import unicode
 import ./drawing { Drawing, Square }
 import ./grid { Place }
-import ./spots { Spot, is_at, place_of, share_a_side, spot_of, square_at }
+import ./labels { spot_label }
+import ./spots { Spot, is_at, share_a_side, spot_of, square_at }
 
 // The reasons that the main drawing isn't the usual one with parts closed.
 pub type Mismatch = levels_differ | square_differs(Spot) | closes_nothing(Spot)
@@ -15,17 +15,11 @@ pub fn Mismatch.message(self, drawn: Drawing) -> Text {
   match self {
     :levels_differ =>
       "the levels differ. Both drawings need the same level names, in the same order"
-    :square_differs(spot) => "{label(drawn, spot)}: this differs from the usual drawing. "
+    :square_differs(spot) => "{spot_label(drawn, spot)}: this differs from the usual drawing. "
       + "Close a square with X, or a space with #, and leave the rest as it is"
     :closes_nothing(spot) =>
-      "{label(drawn, spot)}: this X closes nothing. Draw it over the square that's closed"
+      "{spot_label(drawn, spot)}: this X closes nothing. Draw it over the square that's closed"
   }
-}
-
-fn label(drawn: Drawing, spot: Spot) -> Text {
-  level = printf.replace_control_chars(drawn.levels[spot.level].name)
-  place = place_of(drawn, spot)
-  "Level {level}, line {place.line}, column {place.column}"
 }
 
 // The rules in README.md, for the claims.

@@ -4,7 +4,7 @@ part of report
 
 pub fn write_order(usual: Drawing, drawn: Drawing, space_count: Size, order: WorkOrder) -> Text {
   usable = space_count - order.lost.size
-  entrances = order.entrances_to_shut.map(place => drawn_label(usual, drawn, place))
+  entrances = order.entrances_to_shut.map(place => "{drawn_label(usual, drawn, place)}")
   no_entries = order.no_entries.map(sign => {
     "{drawn_label(usual, drawn, sign.place)}: no entry going {sign.toward.name}"
   })
@@ -16,30 +16,21 @@ pub fn write_order(usual: Drawing, drawn: Drawing, space_count: Size, order: Wor
     + section("Spaces lost", lost_space_lines(usual, drawn, order))
 }
 
-// The level isn't found from the new line, since that may be past the end of a shorter level.
-fn drawn_label(usual: Drawing, drawn: Drawing, place: Place) -> Text {
-  spot = spot_of(usual, place)
-  square_label(drawn.levels[spot.level], place_of(drawn, spot))
+// Carries a place in the usual drawing over to the main one.
+fn drawn_label(usual: Drawing, drawn: Drawing, place: Place) -> Label {
+  spot_label(drawn, spot_of(usual, place))
 }
 
 fn sign_change_lines(usual: Drawing, drawn: Drawing, order: WorkOrder) -> List<Text> {
-  var lines = List<Text>(), junction: Place? = none
-  for car, change in order.sign_changes {
-    if junction != car.place { lines.push(drawn_label(usual, drawn, car.place)) }
-    junction = car.place
-    lines.push(
-      "  {approach(usual, car)}: {wording(change.sign)} (usually {wording(change.usually)})"
-    )
-  }
-
-  lines
+  junction_lines(
+    order.sign_changes,
+    place => "{drawn_label(usual, drawn, place)}",
+    (car, change) => "{sign_line(usual, car, change.sign)} (usually {wording(change.usually)})",
+  )
 }
 
 fn lost_space_lines(usual: Drawing, drawn: Drawing, order: WorkOrder) -> List<Text> {
   var runs = List<Run>()
   for place, loss in order.lost { add_to_runs(edit runs, place, loss.message) }
-  runs.map(run => {
-    spot = spot_of(usual, run.first)
-    run_line(drawn.levels[spot.level], Run { ..run, first: place_of(drawn, spot) })
-  })
+  runs.map(run => run_line(drawn_label(usual, drawn, run.first), run))
 }

@@ -1,14 +1,14 @@
 // Puts a survey, or a work order, into words.
 part order_report
 
-import printf
 import ./drawing { Drawing, Level }
 import ./gaps { Gap }
 import ./grid { Car, Place, opposite }
+import ./labels { Label, label, spot_label }
 import ./parking { Space }
 import ./ramps { Unmatched }
 import ./signs { Sign, Signs }
-import ./spots { place_of, spot_of }
+import ./spots { spot_of }
 import ./survey { Survey }
 import ./traps { Trap }
 import ./work_order { WorkOrder }
@@ -55,16 +55,6 @@ fn section(title: Str, lines: [Text]) -> Text {
   for line in lines { text.add("  {line}\n") }
   text
 }
-
-fn line_label(level: Level, place: Place) -> Text {
-  "Level {printf.replace_control_chars(level.name)}, line {place.line}"
-}
-
-fn square_label(level: Level, place: Place) -> Text {
-  "{line_label(level, place)}, column {place.column}"
-}
-
-fn label(plan: Drawing, place: Place) -> Text { square_label(plan.level_of(place), place) }
 
 fn gap_line(plan: Drawing, gap: Gap) -> Text {
   match gap {
@@ -134,7 +124,7 @@ fn runs_of(plan: Drawing, spaces: [Space], remark_on: fn(Space) -> Text) -> List
     add_to_runs(edit runs, space.place, remark_on(space))
   }
 
-  runs.map(run => run_line(plan.level_of(run.first), run))
+  runs.map(run => run_line(label(plan, run.first), run))
 }
 
 fn add_to_runs(edit runs: List<Run>, place: Place, take remark: Text) {
@@ -148,10 +138,7 @@ fn add_to_runs(edit runs: List<Run>, place: Place, take remark: Text) {
   }
 }
 
-fn run_line(level: Level, run: Run) -> Text {
-  if run.last_column == run.first.column { return "{square_label(level, run.first)}: {run.remark}" }
-  "{line_label(level, run.first)}, columns {run.first.column}-{run.last_column}: {run.remark}"
-}
+fn run_line(first: Label, run: Run) -> Text { "{first.through(run.last_column)}: {run.remark}" }
 
 fn unusable_space_lines(plan: Drawing, spaces: [Space]) -> List<Text> {
   claim result.is_empty() == every space in spaces { space.is_usable() }
@@ -160,14 +147,27 @@ fn unusable_space_lines(plan: Drawing, spaces: [Space]) -> List<Text> {
 }
 
 fn sign_lines(plan: Drawing, signs: Signs) -> List<Text> {
+  junction_lines(signs, place => "{label(plan, place)}", (car, sign) => sign_line(plan, car, sign))
+}
+
+// Gives each junction a heading, and below that a line for each way into it.
+fn junction_lines<T>(
+  ways_in: Map<Car, T>,
+  heading_for: fn(Place) -> Text,
+  line_for: fn(Car, T) -> Text,
+) -> List<Text> {
   var lines = List<Text>(), junction: Place? = none
-  for car, sign in signs {
-    if junction != car.place { lines.push(label(plan, car.place)) }
+  for car, entry in ways_in {
+    if junction != car.place { lines.push(heading_for(car.place)) }
     junction = car.place
-    lines.push("  {approach(plan, car)}: {wording(sign)}")
+    lines.push(line_for(car, entry))
   }
 
   lines
+}
+
+fn sign_line(plan: Drawing, car: Car, sign: Sign) -> Text {
+  "  {approach(plan, car)}: {wording(sign)}"
 }
 
 fn approach(plan: Drawing, car: Car) -> Text {
