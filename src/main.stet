@@ -43,6 +43,8 @@ fn complain(exit_code: u8, message: Str) -> u8 {
   io.report(exit_code, "garage: {system.unquoted_line(message)}")
 }
 
+fn refuse(message: Str) -> u8 { complain(bad_input_code, message) }
+
 // Returns `exit_code`, unless the text can't be written.
 fn print(text: Str, exit_code: u8) -> u8 {
   io.with_stdout(add => add(text)) catch e {
@@ -93,6 +95,22 @@ fn main() -> u8 {
 
 fn print_help(lines: [LogLine]) -> u8 { print(lines.map(line => "{line}\n").join(""), 0) }
 
+type Unreadable { message: Text }
+
+// With two drawings, a mistake has to say which one it's in, and `names_file` asks for that.
+fn read_drawing(file: Path?, names_file: Bool) -> Drawing {
+  claim if succeeds {
+    last drawing.parse returned parsed and identical(result, parsed)
+  }
+
+  input = io.reader_or_stdin(file).read_all() catch e { fail Unreadable { message: "{e}" } }
+  drawing.parse(input) catch mistake {
+    if not names_file { fail Unreadable { message: mistake.message() } }
+    name = if file is some(path) { "\"{path}\"" } else { "standard input" }
+    fail Unreadable { message: "{name}: {mistake.message()}" }
+  }
+}
+
 fn check_drawing(file: Path?, lists_spaces: Bool) -> u8 {
   // A drawing that's read is surveyed just as it was drawn. One that isn't gives 2.
   claim after drawing.parse(_) returned _ { survey.of called }
@@ -113,29 +131,12 @@ fn check_drawing(file: Path?, lists_spaces: Bool) -> u8 {
         and output.starts_with(report.write(surveyed.plan, findings)))
   }
 
-  input = io.reader_or_stdin(file).read_all() catch e { return complain(bad_input_code, "{e}") }
-
-  plan = drawing.parse(input) catch mistake { return complain(bad_input_code, mistake.message()) }
+  plan = read_drawing(file, names_file: false) catch e { return refuse(e.message) }
   garage = Garage(plan)
   found = survey.of(garage)
   var text = report.write(garage.plan, found)
   if lists_spaces { text += report.list_spaces(garage.plan, found) }
   print(text, if found.is_all_clear() { 0 } else { problems_found_code })
-}
-
-type Unreadable { message: Text }
-
-// With two drawings, a mistake has to say which one it's in.
-fn read_drawing(file: Path?) -> Drawing {
-  claim if succeeds {
-    last drawing.parse returned parsed and identical(result, parsed)
-  }
-
-  input = io.reader_or_stdin(file).read_all() catch e { fail Unreadable { message: "{e}" } }
-  drawing.parse(input) catch mistake {
-    name = if file is some(path) { "\"{path}\"" } else { "standard input" }
-    fail Unreadable { message: "{name}: {mistake.message()}" }
-  }
 }
 
 fn plan_closure(usual_file: Path, file: Path?, keeps_signs: Bool) -> u8 {
@@ -209,10 +210,10 @@ fn plan_closure(usual_file: Path, file: Path?, keeps_signs: Bool) -> u8 {
     result == 3 or io.printed() == output.bytes
   }
 
-  usual = read_drawing(usual_file) catch e { return complain(bad_input_code, e.message) }
-  drawn = read_drawing(file) catch e { return complain(bad_input_code, e.message) }
+  usual = read_drawing(usual_file, names_file: true) catch e { return refuse(e.message) }
+  drawn = read_drawing(file, names_file: true) catch e { return refuse(e.message) }
   closed = closure.closed_squares(usual, drawn) catch mismatch {
-    return complain(bad_input_code, mismatch.message(drawn))
+    return refuse(mismatch.message(drawn))
   }
 
   garage = Garage(usual)
