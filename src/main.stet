@@ -144,71 +144,39 @@ fn plan_closure(usual_file: Path, file: Path?, keeps_signs: Bool) -> u8 {
   claim (result == 2) == (read_drawing failed _ or closure.closed_squares failed _)
   claim if result == 2 { io.with_stdout never called }
 
-  // The usual drawing is surveyed just as it was drawn.
+  // Unless output is lost, the usual drawing's report is printed if it has problems. Otherwise the
+  // order is, and the code says if there's an entrance to shut.
+  claim (result == 3) == io.with_stdout failed _
+  claim every closure.closed_squares(everyday, changed) returned squares {
+    findings = survey.of(Garage(everyday))
+    result == 3
+      or if findings.is_all_clear() {
+        closed_garage = Garage(everyday).with_closed(squares)
+        in_full = work_order.of(closed_garage, findings)
+        to_do = if keeps_signs {
+          work_order.keep_signs(closed_garage, findings, in_full)
+        } else {
+          in_full
+        }
+
+        io.printed() == report.write_order(everyday, changed, findings.spaces.size, to_do).bytes
+          and result == if to_do.entrances_to_shut.is_empty() { 0 } else { 1 }
+      } else {
+        io.printed() == report.write(everyday, findings).bytes and result == 1
+      }
+  }
+
+  // The drawings that are compared are the two that were read, the right way round.
   claim before closure.closed_squares(everyday, changed) {
     any read_drawing(path) returned first { path == usual_file and identical(everyday, first) }
       and last read_drawing(file) returned second
       and identical(changed, second)
   }
 
-  claim after closure.closed_squares(_, _) returned _ { survey.of called }
-  claim before survey.of(surveyed) {
-    last closure.closed_squares(everyday, _) returned _
-      and identical(surveyed.plan, everyday)
-      and surveyed.closed.is_empty()
-  }
-
-  // If it's all clear, the order is for that drawing with just the squares that differ closed.
+  // Each stage is run just if its answer is needed.
+  claim survey.of called == closure.closed_squares returned _
   claim after survey.of(_) returned findings { findings.is_all_clear() == work_order.of called }
-  claim before work_order.of(closed_garage, usual_findings) {
-    last closure.closed_squares(everyday, _) returned squares
-      and identical(closed_garage.plan, everyday)
-      and identical(closed_garage.closed, squares)
-      and last survey.of returned findings
-      and identical(usual_findings, findings)
-  }
-
-  // Unless output is lost, the usual drawing's report is printed if it has problems. Otherwise the
-  // order is, and the code says if there's an entrance to shut.
-  claim (result == 3) == io.with_stdout failed _
-  claim every survey.of(surveyed) returned findings {
-    result == 3
-      or findings.is_all_clear()
-      or (result == 1 and io.printed() == report.write(surveyed.plan, findings).bytes)
-  }
-
-  claim every closure.closed_squares(everyday, changed) returned _ {
-    every work_order.of(_, findings) returned to_do {
-      result == 3
-        or (result == (if to_do.entrances_to_shut.is_empty() { 0 } else { 1 })
-          and (keeps_signs
-            or io.printed()
-              == report.write_order(everyday, changed, findings.spaces.size, to_do).bytes))
-    }
-  }
-
-  // Signs are kept just if that was asked for, and then what's left of that order is printed.
   claim work_order.keep_signs called == (keeps_signs and work_order.of called)
-  claim before work_order.keep_signs(closed_garage, findings, to_do) {
-    last work_order.of(same_garage, same_findings) returned made
-      and identical(closed_garage, same_garage)
-      and identical(findings, same_findings)
-      and identical(to_do, made)
-  }
-
-  claim before report.write_order(everyday, changed, space_count, to_do) {
-    last closure.closed_squares(first, second) returned _
-      and identical(everyday, first)
-      and identical(changed, second)
-      and last survey.of returned findings
-      and space_count == findings.spaces.size
-      and (not keeps_signs or (last work_order.keep_signs returned left and identical(to_do, left)))
-  }
-
-  claim after work_order.keep_signs(_, _, _) returned _ { report.write_order called }
-  claim every report.write_order(_, _, _, _) returned output {
-    result == 3 or io.printed() == output.bytes
-  }
 
   usual = read_drawing(usual_file, names_file: true) catch e { return refuse(e.message) }
   drawn = read_drawing(file, names_file: true) catch e { return refuse(e.message) }
