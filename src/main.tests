@@ -126,10 +126,25 @@ test "the example in README.md" with scenarios {
 }
 
 const market: [u8] = embed "../examples/market.txt"
+const market_report: [u8] = embed "../examples/market.report"
 const market_closed: [u8] = embed "../examples/market-closed.txt"
 const market_order: [u8] = embed "../examples/market-closed.order"
+const market_drain: [u8] = embed "../examples/market-drain.txt"
+const market_drain_order: [u8] = embed "../examples/market-drain.order"
+
+test "the everyday drawing in README.md" with scenarios {
+  with_tool(() => {
+    expect run_command("", input: market.utf8_lossy())
+      == CommandResult { stdout: market_report.utf8_lossy() }
+  })
+}
 
 test "the work order in README.md" with scenarios {
   expect run_closure(market.utf8_lossy(), market_closed.utf8_lossy())
     == CommandResult { stdout: market_order.utf8_lossy() }
+}
+
+test "the work order with --keep-signs in README.md" with scenarios {
+  expect run_closure(market.utf8_lossy(), market_drain.utf8_lossy(), "--keep-signs")
+    == CommandResult { stdout: market_drain_order.utf8_lossy() }
 }

@@ -1,0 +1,9 @@
+Level G
+.PP
+I>>+>+XO
+..^v.v
+..^v.v
+..^v.v
+..^v.v
+..^O.v
+..^<<<

@@ -1,0 +1,9 @@
+Level G
+.PP
+I>>+>+>O
+..^v.v
+..^v.v
+..^v.v
+..^v.v
+..^O.v
+..^<<<
