@@ -19,7 +19,7 @@
 
 - Two turns at junctions that touch don't count as a U-turn.
 - Of equally short ways out, a sign prefers straight on, then left, then right. Each square is one move, and so is a whole ramp.
-- A junction gets its signs even if nobody can reach it, since cars may already be parked behind a barrier. Traps are listed only where a driver who came in by an entrance could meet them.
+- A junction gets its signs even if nobody can reach it, since cars may already be parked behind a barrier.
 - A sign that says "no way out" doesn't make the exit code 1 by itself.
 - A ramp needs its own arrow at each end, so a `+` that touches one doesn't lead onto it.
 - A ramp is listed for one reason. An end that may be closed doesn't count as leading out, so "may be closed" is the reason even if the other end's arrow points away too.
@@ -31,7 +31,6 @@ With `--usual`:
 
 - Obeying a work order means keeping out of the entrances to shut and the spaces lost, and passing no "no entry" sign.
 - A space has to be reached from an entrance. It's lost if the only way to it is by pulling into another space and out again.
-- A barrier in the usual drawing has to be in the main one too, since a closure can't open anything.
 - A row that's missing from the end of a level is given by the line that it would have, with its own level's name, even if the next level has that line. Reading order goes by level first.
 - The usual drawing is read first, so if neither can be read, the error names that one. Only the main drawing can come from standard input, and an error then calls it "standard input".
 

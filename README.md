@@ -135,7 +135,7 @@ Begin each level with a line such as `Level 1` or `Level Roof`. Text after `//` 
 - **Entrances** lead to the arrows that point straight away from them, and to junctions.
 - **Ramps** are one-way. Draw the same letter or digit on two levels, with an arrow pointing into one end and an arrow pointing away from the other, as in `>a` and `a>`. To close one, put a barrier on either arrow. Letters such as `é` and `λ` will do if you run out.
 - **Spaces.** A `P` opens onto the lane that it touches. If it touches several, as at the end of a row, it opens the same way as a space next to it whose side is plain. If that doesn't settle it, the space is listed as unclear, and you can draw `N`, `E`, `S` or `W` in its place.
-- **Gaps.** "Gaps in the drawing" says if the garage has no entrance or no exit. It then lists, in reading order, each lane, loop, junction and exit that nothing leads into. A stretch of road is listed once, where it begins, and a loop at its first square on the page. A lane or a loop is excused if it begins with an arrow that points away from a ramp's end, or that has a barrier behind it or to one side. A junction or an exit is excused if it touches a barrier, or an end that's listed under "Unmatched ramps".
+- **Gaps.** "Gaps in the drawing" says if the garage has no entrance or no exit. It then lists, in reading order, each lane, loop, junction and exit that nothing leads into. A stretch of road is listed once, where it begins, and a loop at its first square on the page. A lane is excused if it begins with an arrow that points away from a ramp's end, or that has a barrier behind it or to one side. A junction or an exit is excused if it touches a barrier, or an end that's listed under "Unmatched ramps". A loop is excused if any of its arrows or junctions would be.
 
 ## Reports
 
@@ -218,6 +218,8 @@ With `--usual`, the everyday drawing is called the usual one, and the marked cop
 - A `#`, a `.`, a blank or nothing may take the place of a space.
 
 An `X` may cover a wall too (`#`, `.`, a blank or nothing), but only as part of a patch that closes something. A patch is one `X` that the usual drawing doesn't have, with all the others of those that are joined to it by their sides. If a patch lies wholly on walls, the drawings are refused, and the error says that the first such `X` "closes nothing".
+
+A barrier in the usual drawing has to be in the main one too, since a closure can't open anything.
 
 Both drawings need the same level names, in any case, in the same order. Squares are matched by column and by row below their level's heading, so the line numbers may differ.
 
